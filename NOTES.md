@@ -1,0 +1,21 @@
+# Notes
+
+## Open questions
+- **A majority of what?** The spec doesn't say. Here it's more than half of the references that
+  answer, so the clock follows a lone survivor, even a wrong one.
+- **May an order break a tie?** When the references split evenly, no majority contradicts either
+  side, and none confirms it. Here the order is refused, which is the safer choice.
+- **When is the clock out of service?** Here, only from a start or a restart until a majority first
+  agrees. However large its error bound grows, it stays in service and says so.
+- **Who may call?** The spec has no sign-in, and a UDP sender can be forged. So the server listens
+  only on the loopback address, and any caller there may give orders and stage faults.
+
+## Rules that must always hold
+1. While the clock is in service, every timestamp is later than the one before.
+2. Without a reference, the stated error bound never shrinks.
+3. An order to follow a source that the majority contradicts is refused, with the disagreement
+   shown, and changes nothing.
+4. The clock never follows a source that the majority contradicts, even one that it was ordered to.
+5. As long as most of the references that answer are right, the true time is within the stated bound.
+6. The clock never jumps while it's in service. It corrects by about half a millisecond a second at
+   most.
