@@ -1,0 +1,65 @@
+// master-clock --port PORT
+//
+// A UDP server that plays a precision clock. README.md describes its protocol.
+//
+// It listens only on this machine, since callers don't sign in. On an open network, a forged sender
+// could also use its replies to flood someone else.
+
+import cli
+import io
+import net
+import serving
+import shared_state
+import tasks
+import ./state { Shared }
+
+const host: Host = "127.0.0.1"
+const max_request_size = 1024
+
+data Options is cli.Cli {
+  port: net.Port,  // where to listen, on this machine
+}
+
+data Datagram { sender: net.Peer, bytes: List<u8> }
+
+fn main() -> u8 {
+  Options { port } = cli.read<Options>("master-clock") catch e { return cli.report(e) }
+  _serving = serving.begin()
+  socket = net.listen_udp(host, port) catch e { return io.report(1, "master-clock: {e}") }
+  with Shared = state.new() {
+    Console.line("listening on 127.0.0.1:{port}")
+    was_told_to_stop = tasks.cancel_when(() => serve(socket), () => { _ = Signal.wait_for_term() })
+    if was_told_to_stop { 0 } else { io.report(1, "master-clock: the socket failed") }
+  }
+}
+
+// Returns true if it was canceled, and false if the socket failed. There's only one worker, so that
+// timestamps are sent in the order in which they were made.
+fn serve(socket: net.Socket) -> Bool {
+  tasks.workers<Datagram>(
+    max_tasks: 1,
+    limits: tasks.request_limits,
+    () => next_datagram(socket),
+    datagram => handle_datagram(socket, datagram),
+  )
+  tasks.is_canceled()
+}
+
+fn next_datagram(socket: net.Socket) -> tasks.Next<Datagram> {
+  var bytes = List<u8>()
+
+  // A longer datagram is dropped.
+  match Udp.receive(socket, edit bytes, max_request_size) {
+    :ok(_, sender) => :ok(Datagram { sender, bytes })
+    :refused | :timed_out => :not_yet
+    :closed | :canceled | :malformed => :done
+  }
+}
+
+fn handle_datagram(socket: net.Socket, datagram: Datagram) {
+  reply = shared_state.change(Shared, (state, _) => state.answer(Clock.monotonic(), datagram.bytes))
+    else return
+
+  // If the reply is lost, the caller asks again.
+  _ = Udp.reply(socket, datagram.sender, "{reply}\n")
+}

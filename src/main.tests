@@ -1,0 +1,74 @@
+// These tests run the real main on a simulated network and clock.
+import json
+import tasks
+import server/scenarios { checkpoint, move_clock, send_sigterm, udp_connect_to, wait, write_bytes }
+import ./units { millisecond, second }
+
+with scenarios
+
+fn with_server(scene: fn()) { scenarios.run(main, settings: ["--port", "8090"], scene) }
+
+// Returns the reply, or an empty text if none comes.
+fn send(request: Str, caller: Str = "caller") -> Text {
+  udp_connect_to(caller, 8090)
+  write_bytes(caller, request, 100ms).bytes().utf8_lossy()
+}
+
+fn ask(request: Str, caller: Str = "caller") -> json.Doc { json.parse(send(request, caller)) }
+
+fn timestamp(caller: Str = "caller") -> Int {
+  Int(ask(`{"op":"time"}`, caller).at("time_ns").decode<json.QuotedInt>())
+}
+
+test "the clock tells the time, and a reply has its request's id" {
+  with_server(() => {
+    reply = ask(`{"op":"time","id":7}`)
+    expect reply.at("id").int() == 7 and reply.at("ok").bool()
+    expect reply.at("time").text().starts_with("2027-03-01T09:00:")
+
+    before = timestamp()
+    wait(90s)
+    expect 90 * second - millisecond < timestamp() - before < 91 * second
+  })
+}
+
+test "a change to the machine's date doesn't move the clock" {
+  with_server(() => {
+    before = timestamp()
+    move_clock(-1h)
+    expect 0 < timestamp() - before < second
+  })
+}
+
+test "callers who ask at once each get a different timestamp" {
+  with_server(() => {
+    stamps = simulate(only: [], () => tasks.map_index(4, i => timestamp("caller-{i}")))
+    expect Set.of(stamps).size == 4
+  })
+}
+
+test "a bad request is told what's wrong" {
+  with_server(() => {
+    request = each(`{"op":"dance"}`, `{"op":3}`, `{"op":"time","id":"x"}`)
+    expect send(request).starts_with(`{"id":null,"ok":false,"error":"bad_request","detail":`)
+  })
+}
+
+test "a datagram that isn't a request gets no reply" {
+  with_server(() => {
+    for noise in ["time", "[]", `{"op":`, send(`{"op":"time"}`), send(`{"op":"dance"}`)] {
+      expect send(noise) == ""
+    }
+
+    expect send(`{"op":"time"}`.pad_end(max_request_size + 1)) == ""
+    expect ask(`{"op":"time"}`.pad_end(max_request_size)).at("ok").bool()
+  })
+}
+
+test "the server stops promptly when it's told to" {
+  with_server(() => {
+    since = checkpoint()
+    send_sigterm()
+    expect since.exit_codes() == [0] and checkpoint().at - since.at < 1000
+  })
+}
