@@ -28,8 +28,16 @@ fn main() -> u8 {
   socket = net.listen_udp(host, port) catch e { return io.report(1, "master-clock: {e}") }
   with Shared = state.new() {
     Console.line("listening on 127.0.0.1:{port}")
-    was_told_to_stop = tasks.cancel_when(() => serve(socket), () => { _ = Signal.wait_for_term() })
+    was_told_to_stop = tasks.cancel_when(() => serve(socket), tick_until_told_to_stop)
     if was_told_to_stop { 0 } else { io.report(1, "master-clock: the socket failed") }
+  }
+}
+
+// Each request brings the bench up to date. This keeps that quick after a long silence.
+fn tick_until_told_to_stop() {
+  while tasks.limit_waits(10s, () => Signal.wait_for_term()) is :timed_out {
+    if tasks.is_canceled() { return }
+    shared_state.change(Shared, (state, _) => state.catch_up(Clock.monotonic()))
   }
 }
 

@@ -16,6 +16,11 @@ fn send(request: Str, caller: Str = "caller") -> Text {
 
 fn ask(request: Str, caller: Str = "caller") -> json.Doc { json.parse(send(request, caller)) }
 
+// Sends a request that has to succeed, and has nothing to report.
+fn order(request: Str) { expect send(request) == "\{\"id\":null,\"ok\":true}\n" }
+
+fn status() -> json.Doc { ask(`{"op":"status"}`) }
+
 fn timestamp(caller: Str = "caller") -> Int {
   Int(ask(`{"op":"time"}`, caller).at("time_ns").decode<json.QuotedInt>())
 }
@@ -47,9 +52,28 @@ test "callers who ask at once each get a different timestamp" {
   })
 }
 
+test "a test can warm the room, and skip ahead" {
+  with_server(() => {
+    before = timestamp()
+    order(`{"op":"temperature","celsius":45}`)
+    order(`{"op":"skip","seconds":3600}`)
+    expect 3_600 * second < timestamp() - before < 3_601 * second
+    expect status().at("celsius").float() == 45.0
+    expect 598 <= status().at("true_drift_ppb").int() <= 602
+  })
+}
+
 test "a bad request is told what's wrong" {
   with_server(() => {
-    request = each(`{"op":"dance"}`, `{"op":3}`, `{"op":"time","id":"x"}`)
+    request = each(
+      `{"op":"dance"}`,
+      `{"op":3}`,
+      `{"op":"time","id":"x"}`,
+      `{"op":"temperature"}`,
+      `{"op":"temperature","celsius":71}`,
+      `{"op":"skip","seconds":-1}`,
+      `{"op":"skip","seconds":86401}`,
+    )
     expect send(request).starts_with(`{"id":null,"ok":false,"error":"bad_request","detail":`)
   })
 }

@@ -8,3 +8,6 @@ pub const second = 1_000_000_000
 
 // How far the oscillator has counted into its current second.
 pub type Fraction = Int where 0 <= it < second
+
+// In tenths of a degree Celsius, over the range that the oscillator is rated for.
+pub type Temperature = Int where -200 <= it <= 700
