@@ -1,0 +1,17 @@
+// A quantity that's known only to lie between two ends, which are included.
+pub data Span { low: Int, high: Int } where low <= high
+
+pub fn Span.around(middle: Int, error: Int) -> Span {
+  require error >= 0
+
+  Span { low: middle - error, high: middle + error }
+}
+
+pub fn Span.has(self, value: Int) -> Bool { @low <= value <= @high }
+
+pub fn Span.overlaps(self, other: Span) -> Bool { @low <= other.high and other.low <= @high }
+
+pub fn Span.middle(self) -> Int { @low + (@high - @low) / 2 }
+
+// How far the quantity may be from the middle.
+pub fn Span.error(self) -> Int { @high - @middle() }

@@ -1,0 +1,186 @@
+// What the references' readings say when they're taken together. Each reading is a span that holds
+// the true time if its source is right, so two readings contradict each other if they don't
+// overlap.
+import ./span { Span }
+
+// `accuracy` is how far a healthy reference may be from the true time, in nanoseconds.
+pub table Source | accuracy: Int {
+  gps            | 100
+  galileo        | 150
+  ptp            | 400
+  irig           | 1_000
+  ntp            | 50_000
+}
+
+pub data Reading { source: Source, time: Span }
+
+pub type Verdict =
+  | confirmed     // It's one of a majority that all agree.
+  | contradicted  // A majority contradicts it.
+  | unconfirmed   // There's no majority either way.
+
+// The claims' own words for the vote, which share no code with it.
+spec fn allowing(readings: [Reading], instant: Int) -> Int {
+  readings.count(each => each.time.low <= instant <= each.time.high)
+}
+
+pub spec fn majority_allows(readings: [Reading], instant: Int) -> Bool {
+  2 * allowing(readings, instant) > readings.size
+}
+
+pub spec fn majority_contradicts(readings: [Reading], time: Span) -> Bool {
+  2 * readings.count(each => each.time.high < time.low or each.time.low > time.high) > readings.size
+}
+
+pub fn verdict(readings: [Reading], time: Span) -> Verdict {
+  claim (result is :contradicted) == majority_contradicts(readings, time)
+  claim every instant in time.low..=time.high {
+    if majority_allows(readings, instant) { result is :confirmed }
+  }
+
+  if is_majority(support(readings, time), readings) { return :confirmed }
+  if is_majority(opponents(readings, time).size, readings) { :contradicted } else { :unconfirmed }
+}
+
+pub fn opponents(readings: [Reading], time: Span) -> List<Reading> {
+  readings.filter(other => not other.time.overlaps(time))
+}
+
+// The most readings that agree on one instant within `time`. Merely counting those that overlap it
+// would favor a vague reading, which overlaps both sides of a dispute.
+pub fn support(readings: [Reading], time: Span) -> Int {
+  claim every instant in time.low..=time.high { allowing(readings, instant) <= result }
+  claim any instant in time.low..=time.high { allowing(readings, instant) == result }
+
+  var most = backing(readings, time.low)
+  spec var best = time.low
+  for at, other in readings {
+    invariant time.low <= best <= time.high and most == allowing(readings, best)
+    invariant most >= allowing(readings, time.low)
+    invariant every each in readings[..at] {
+      if time.has(each.time.low) { most >= allowing(readings, each.time.low) }
+    }
+
+    // The backing rises only where a reading begins.
+    if time.has(other.time.low) and backing(readings, other.time.low) > most {
+      most = backing(readings, other.time.low)
+      spec best = other.time.low
+    }
+  }
+
+  prove every instant in time.low..=time.high { allowing(readings, instant) <= most } by {
+    no_fewer_at_last_start(readings, instant, time.low)
+  }
+
+  most
+}
+
+// Covers every instant that a majority allows, so it holds the true time whichever minority is
+// wrong. Returns none if no majority agrees.
+pub fn agreed_time(readings: [Reading]) -> Span? {
+  claim every instant: Int {
+    if majority_allows(readings, instant) {
+      result is some(agreed) and agreed.low <= instant <= agreed.high
+    }
+  }
+
+  claim if result is some(agreed) {
+    majority_allows(readings, agreed.low) and majority_allows(readings, agreed.high)
+  }
+
+  var agreed: Span? = none
+  for at, reading in readings {
+    invariant if agreed is some(span) {
+      majority_allows(readings, span.low) and majority_allows(readings, span.high)
+    }
+
+    invariant every each in readings[..at] {
+      covers_if_allowed(agreed, readings, each.time.low)
+        and covers_if_allowed(agreed, readings, each.time.high)
+    }
+
+    Span { low, high } = reading.time
+    if is_majority(backing(readings, low), readings) { agreed = stretched(agreed, low) }
+    if is_majority(backing(readings, high), readings) { agreed = stretched(agreed, high) }
+  }
+
+  prove every instant: Int { covers_if_allowed(agreed, readings, instant) } by {
+    lies_between_allowed_ends(readings, instant)
+  }
+
+  agreed
+}
+
+fn stretched(span: Span?, instant: Int) -> Span {
+  Span { low, high } = span else return Span { low: instant, high: instant }
+  Span { low: min(low, instant), high: max(high, instant) }
+}
+
+fn backing(readings: [Reading], instant: Int) -> Int {
+  claim result == allowing(readings, instant)
+
+  readings.count(reading => reading.time.has(instant))
+}
+
+fn is_majority(count: Int, readings: [Reading]) -> Bool { count > readings.size / 2 }
+
+// The rest of this file proves that it's enough to try the readings' ends.
+
+spec fn covers_if_allowed(agreed: Span?, readings: [Reading], instant: Int) -> Bool {
+  if majority_allows(readings, instant) {
+    agreed is some(span) and span.low <= instant <= span.high
+  } else {
+    true
+  }
+}
+
+// The last place from `floor` to `instant` where a reading begins, or else `floor`.
+spec fn last_start(readings: [Reading], instant: Int, floor: Int) -> Int {
+  claim floor <= result <= max(floor, instant)
+  claim every each in readings { each.time.low <= result or each.time.low > instant }
+  claim result == floor or any each in readings { each.time.low == result }
+
+  last = readings.last() else return floor
+  earlier = last_start(readings[..readings.size - 1], instant, floor)
+  if earlier < last.time.low <= instant { last.time.low } else { earlier }
+}
+
+// The first place from `instant` to `ceiling` where a reading ends, or else `ceiling`.
+spec fn first_end(readings: [Reading], instant: Int, ceiling: Int) -> Int {
+  claim min(ceiling, instant) <= result <= ceiling
+  claim every each in readings { each.time.high >= result or each.time.high < instant }
+  claim result == ceiling or any each in readings { each.time.high == result }
+
+  last = readings.last() else return ceiling
+  earlier = first_end(readings[..readings.size - 1], instant, ceiling)
+  if instant <= last.time.high < earlier { last.time.high } else { earlier }
+}
+
+proof fn no_fewer_at_last_start(readings: [Reading], instant: Int, floor: Int) {
+  require floor <= instant
+  claim allowing(readings, last_start(readings, instant, floor)) >= allowing(readings, instant)
+}
+
+proof fn no_fewer_at_first_end(readings: [Reading], instant: Int, ceiling: Int) {
+  require instant <= ceiling
+  claim allowing(readings, first_end(readings, instant, ceiling)) >= allowing(readings, instant)
+}
+
+proof fn lies_between_allowed_ends(readings: [Reading], instant: Int) {
+  claim if majority_allows(readings, instant) {
+    any each in readings {
+      each.time.low <= instant and majority_allows(readings, each.time.low)
+    }
+  }
+
+  claim if majority_allows(readings, instant) {
+    any each in readings {
+      each.time.high >= instant and majority_allows(readings, each.time.high)
+    }
+  }
+
+  if readings.first_where(each => each.time.low <= instant <= each.time.high) is some(one) {
+    no_fewer_at_last_start(readings, instant, one.time.low)
+    no_fewer_at_first_end(readings, instant, one.time.high)
+  }
+}
