@@ -1,8 +1,10 @@
 // The test bench: the clock, and the simulated world around it. Only the bench knows the true time.
 import random
-import ./dial { Dial }
+import ./appliance { Appliance, Timestamp }
 import ./oscillator { Oscillator }
+import ./references { Fault, References }
 import ./units { Fraction, Temperature, second }
+import ./vote { Source }
 
 // The start of the year 2200. An Int of nanoseconds runs out in 2262.
 const last_date = 7_258_118_400 * second
@@ -11,11 +13,16 @@ pub type Bench {
   pub readonly now: Int,  // the true time
   second_began: Int,      // the true time of the oscillator's last tick
   pub readonly oscillator: Oscillator = Oscillator(),
+  pub readonly references: References = References(),
   noise: random.Rng = random.new(1),
-  dial: Dial,
+  pub readonly appliance: Appliance,
 }
 
-pub fn Bench.new(now: Int) -> Bench { Bench { now, second_began: now, dial: Dial(now) } }
+pub fn Bench.new(now: Int) -> Bench {
+  var bench = Bench { now, second_began: now, appliance: Appliance(now) }
+  bench.poll_now()
+  bench
+}
 
 // Lets this many nanoseconds of true time pass.
 pub fn Bench.advance(edit self, elapsed: Int) {
@@ -25,7 +32,7 @@ pub fn Bench.advance(edit self, elapsed: Int) {
   while @now - @second_began >= @oscillator.second_length() {
     @second_began += @oscillator.second_length()
     @oscillator.tick(edit @noise)
-    @dial.tick()
+    @appliance.tick(@references.poll(@second_began, edit @noise))
   }
 }
 
@@ -41,7 +48,16 @@ pub fn Bench.skip(edit self, seconds: SkipSeconds) -> Bool {
 
 pub fn Bench.set_room(edit self, temperature: Temperature) { @oscillator.room = temperature }
 
-pub fn Bench.stamp(edit self) -> Int { @dial.stamp(@fraction()) }
+// The clock polls at once, so that a test needn't wait for a tick to see what it makes of the
+// fault.
+pub fn Bench.stage(edit self, source: Source, fault: Fault) {
+  @references.stage(source, fault)
+  @poll_now()
+}
+
+pub fn Bench.stamp(edit self) -> Timestamp { @appliance.stamp(@fraction()) }
+
+fn Bench.poll_now(edit self) { @appliance.hear(@references.poll(@now, edit @noise)) }
 
 fn Bench.fraction(self) -> Fraction {
   Fraction((@now - @second_began) * second / @oscillator.second_length())

@@ -3,7 +3,7 @@ const noon = 1_800_000_000 * second
 test "left to itself, the clock gains what its oscillator does" {
   var bench = Bench(noon)
   bench.advance(1_000 * second)
-  expect 1_799_000 < bench.stamp() - bench.now < 1_801_000
+  expect 1_799_000 < bench.stamp().time - bench.now < 1_801_000
 }
 
 test "a skip can reach the last date, but not pass it" {

@@ -21,6 +21,22 @@ fn order(request: Str) { expect send(request) == "\{\"id\":null,\"ok\":true}\n" 
 
 fn status() -> json.Doc { ask(`{"op":"status"}`) }
 
+fn verdicts() -> List<Text> {
+  status().at("references").items().map(reference => reference.at("verdict").text())
+}
+
+fn skew(source: Str, ns: Int) {
+  order(json.object().text("op", "skew").text("source", source).int("ns", ns).finish())
+}
+
+fn remove(sources: [Str]) {
+  for source in sources {
+    order(json.object().text("op", "remove").text("source", source).finish())
+  }
+}
+
+fn source() -> Text? { ask(`{"op":"time"}`).at("source").opt_text() }
+
 fn timestamp(caller: Str = "caller") -> Int {
   Int(ask(`{"op":"time"}`, caller).at("time_ns").decode<json.QuotedInt>())
 }
@@ -52,6 +68,45 @@ test "callers who ask at once each get a different timestamp" {
   })
 }
 
+test "a skewed reference is discarded until it's mended" {
+  with_server(() => {
+    expect source() == "gps"
+    skew("gps", each(5_000, -millisecond, 1_000_000_000 * second, -1_000_000_000 * second))
+    expect source() == "galileo"
+    expect verdicts() == ["contradicted", "confirmed", "confirmed", "confirmed", "confirmed"]
+
+    skew("gps", 0)
+    expect source() == "gps"
+  })
+}
+
+test "a delayed reference is less exact, and one that's a second late is silent" {
+  with_server(() => {
+    order(`{"op":"delay","source":"gps","ns":2000000}`)
+    expect source() == "galileo"
+    expect status().at("references").item(0).json()
+      == `{"source":"gps","verdict":"confirmed","error_ns":1000100,`
+        + `"skew_ns":0,"delay_ns":2000000,"removed":false}`
+
+    order(`{"op":"delay","source":"gps","ns":1000000000}`)
+    expect verdicts()[0] == "silent"
+  })
+}
+
+test "removed references don't vote, and an even split leaves no source" {
+  with_server(() => {
+    remove(["gps", "galileo", "ntp"])
+    expect source() == "ptp"
+
+    skew("ptp", millisecond)
+    expect source() is none
+    expect verdicts() == ["silent", "silent", "unconfirmed", "unconfirmed", "silent"]
+
+    order(`{"op":"reconnect","source":"ntp"}`)
+    expect source() == "irig"
+  })
+}
+
 test "a test can warm the room, and skip ahead" {
   with_server(() => {
     before = timestamp()
@@ -69,6 +124,10 @@ test "a bad request is told what's wrong" {
       `{"op":"dance"}`,
       `{"op":3}`,
       `{"op":"time","id":"x"}`,
+      `{"op":"remove","source":"sundial"}`,
+      `{"op":"skew","source":"gps","ms":5}`,
+      `{"op":"skew","source":"gps","ns":1000000000000000001}`,
+      `{"op":"delay","source":"gps","ns":-1}`,
       `{"op":"temperature"}`,
       `{"op":"temperature","celsius":71}`,
       `{"op":"skip","seconds":-1}`,

@@ -1,11 +1,26 @@
 // Reads a request, carries it out on the bench, and writes the reply. Each is one JSON object.
 import json { Json, Writer }
 import time
+import ./appliance { Timestamp }
 import ./bench { Bench, SkipSeconds }
+import ./references { Delay, Skew }
+import ./vote { Source }
 
-type Command = time | status | temperature(Room) | skip(Skip)
+type Command =
+  | time
+  | status
+  | skew(SkewBy)
+  | delay(DelayBy)
+  | remove(Target)
+  | reconnect(Target)
+  | temperature(Room)
+  | skip(Skip)
+
 Command is Json { tag = :member("op") }
 
+data Target { source: Source }
+data SkewBy { source: Source, ns: Skew }
+data DelayBy { source: Source, ns: Delay }
 type Celsius = Int where -20 <= it <= 70
 data Room { celsius: Celsius }
 data Skip { seconds: SkipSeconds }
@@ -25,6 +40,10 @@ fn run(edit bench: Bench, id: Int?, command: Command) -> Writer {
   match command {
     :time => return time_reply(id, bench.stamp())
     :status => return status_reply(id, bench)
+    :skew(skew) => bench.stage(skew.source, :skew(skew.ns))
+    :delay(delay) => bench.stage(delay.source, :delay(delay.ns))
+    :remove(target) => bench.stage(target.source, :remove)
+    :reconnect(target) => bench.stage(target.source, :reconnect)
     :temperature(room) => bench.set_room(room.celsius * 10)
     :skip(skip) => if not bench.skip(skip.seconds) { return refusal(id, "past_last_date") }
   }
@@ -42,15 +61,34 @@ fn bad_request(id: Int?, problem: json.Error) -> Writer {
   refusal(id, "bad_request").text("detail", problem.public_message())
 }
 
-fn time_reply(id: Int?, stamp: Int) -> Writer {
-  success(id).text("time", date_text(stamp)).put("time_ns", json.QuotedInt(stamp))
+fn time_reply(id: Int?, stamp: Timestamp) -> Writer {
+  success(id)
+    .text("time", date_text(stamp.time))
+    .put("time_ns", json.QuotedInt(stamp.time))
+    .put("source", stamp.source?.name)
 }
 
 fn status_reply(id: Int?, bench: Bench) -> Writer {
   success(id)
+    .put("source", bench.appliance.selector.selected?.source.name)
     .decimal("celsius", bench.oscillator.temperature, 1)
     .text("true_time", date_text(bench.now))
     .int("true_drift_ppb", bench.oscillator.drift())
+    .json_list("references", Source.all.map(source => reference_status(bench, source).finish_raw()))
+}
+
+fn reference_status(bench: Bench, source: Source) -> Writer {
+  selector = bench.appliance.selector
+  reading = selector.reading_from(source)
+  verdict = reading.map(heard => vote.verdict(selector.readings, heard.time))
+  faults = bench.references.faults_of(source)
+  json.object()
+    .text("source", source.name)
+    .text("verdict", verdict?.name else "silent")
+    .int("error_ns", reading?.time.error())
+    .int("skew_ns", faults.skew)
+    .int("delay_ns", faults.delay)
+    .bool("removed", faults.is_removed)
 }
 
 fn date_text(date: Int) -> Text { time.Timestamp.from_nanos(date).format_fixed(9) }

@@ -1,0 +1,56 @@
+// The simulated references, and the faults that a test has given them.
+import random
+import ./span { Span }
+import ./units { second }
+import ./vote { Reading, Source }
+
+// The clock gives up on an answer that takes this long.
+const poll_timeout = second
+
+// About 31 years each way, which is room for a GPS receiver that has lost count of its weeks.
+pub type Skew = Int where -1_000_000_000 * second <= it <= 1_000_000_000 * second
+pub type Delay = Int where it >= 0
+
+pub data Faults { skew: Skew = 0, delay: Delay = 0, is_removed: Bool = false }
+
+pub type Fault = skew(Skew) | delay(Delay) | remove | reconnect
+
+pub type References { faults: List<Faults> }
+
+pub fn References.new() -> References { References { faults: Source.all.map(_ => Faults {}) } }
+
+pub fn References.faults_of(self, source: Source) -> Faults { @faults[Int(source)] }
+
+pub fn References.stage(edit self, source: Source, fault: Fault) {
+  edit faults = @faults[Int(source)]
+  match fault {
+    :skew(skew) => faults.skew = skew
+    :delay(delay) => faults.delay = delay
+    :remove => faults.is_removed = true
+    :reconnect => faults.is_removed = false
+  }
+}
+
+// Returns a reading from each reference that answers, for the instant whose true time is `now`.
+pub fn References.poll(self, now: Int, edit noise: random.Rng) -> List<Reading> {
+  var readings = List<Reading>()
+  for source in Source.all {
+    if measure(source, @faults_of(source), now, edit noise) is some(time) {
+      readings.push(Reading { source, time })
+    }
+  }
+
+  readings
+}
+
+// A delay holds up the answer on its way back. The clock sees the longer round trip, but can't tell
+// which way was slow. So the reading's middle is late by half the delay, and its error is that much
+// larger. A skew is invisible to the clock.
+fn measure(source: Source, faults: Faults, now: Int, edit noise: random.Rng) -> Span? {
+  claim (result is none) == (faults.is_removed or faults.delay >= poll_timeout)
+  claim if result is some(time) { time.low <= now + faults.skew <= time.high }
+
+  if faults.is_removed or faults.delay >= poll_timeout { return none }
+  told = now + faults.skew + noise.between(-source.accuracy / 2, source.accuracy / 2)
+  Span { low: told - source.accuracy - faults.delay, high: told + source.accuracy }
+}
