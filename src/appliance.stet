@@ -1,28 +1,60 @@
 // The clock appliance. It knows only what a real one would: its oscillator's count, and what its
 // references say.
-import ./dial { Dial }
 import ./selector { Selector }
+import ./servo { Fix, Servo, Stamp }
 import ./units { Fraction }
-import ./vote { Reading, Source }
+import ./vote { Reading }
 
-pub type Appliance { pub readonly selector: Selector = Selector(), dial: Dial }
-
-pub data Timestamp {
-  time: Int,
-  source: Source?,  // none if there's no reference to follow
+pub type Appliance {
+  pub readonly selector: Selector = Selector(),
+  pub readonly servo: Servo? = none,  // none while the clock is out of service
 }
+  // Nothing makes the clock forget its latest timestamp or, while it has no reference, the bound
+  // that it stated. `stamp` promises to exceed the first and to reach the second.
+  claim every method {
+    if old @servo is some(before) {
+      @servo is some(after)
+        and after.dial.latest >= before.dial.latest
+        and (@selector.selected is not none or after.stated_bound >= before.stated_bound)
+    }
+  }
 
-pub fn Appliance.new(now: Int) -> Appliance { Appliance { dial: Dial(now) } }
+pub fn Appliance.new() -> Appliance { Appliance {} }
 
-// Begins the oscillator's next second, with a poll that was taken at that instant.
+// Begins the oscillator's next second, with a poll that was taken at that instant. The first poll
+// to find a majority puts the clock in service.
 pub fn Appliance.tick(edit self, take readings: List<Reading>) {
   @selector.hear(readings)
-  @dial.tick()
+  fix = @fix()
+  if edit @servo is some(servo) { servo.tick(fix) } else { @servo = fix.map(first => Servo(first)) }
 }
 
-// Takes in a poll from between two ticks, which can change the source.
+// Takes in a poll from between two ticks. That can change the source, but not yet the steering.
 pub fn Appliance.hear(edit self, take readings: List<Reading>) { @selector.hear(readings) }
 
-pub fn Appliance.stamp(edit self, fraction: Fraction) -> Timestamp {
-  Timestamp { time: @dial.stamp(fraction), source: @selector.selected?.source }
+pub fn Appliance.stamp(edit self, fraction: Fraction) -> Stamp? {
+  claim (result is none) == (old @servo is none)
+  claim if old @servo is some(before) and result is some(stamp) {
+    stamp.time > before.dial.latest and stamp.error_bound >= before.stated_bound
+  }
+
+  claim if @servo is some(after) and result is some(stamp) {
+    after.dial.latest == stamp.time and after.stated_bound == stamp.error_bound
+  }
+
+  edit servo = @servo else return none
+  servo.stamp(fraction)
+}
+
+pub type Mode = out_of_service | following | holdover
+
+pub fn Appliance.mode(self) -> Mode {
+  if @servo is none { return :out_of_service }
+  if @selector.selected is none { :holdover } else { :following }
+}
+
+fn Appliance.fix(self) -> Fix? {
+  selected = try @selector.selected
+  agreed = vote.agreed_time(@selector.readings) else panic("a selected source has a majority")
+  Fix { target: selected.time.middle(), agreed }
 }

@@ -1,8 +1,9 @@
 // The test bench: the clock, and the simulated world around it. Only the bench knows the true time.
 import random
-import ./appliance { Appliance, Timestamp }
+import ./appliance { Appliance }
 import ./oscillator { Oscillator }
 import ./references { Fault, References }
+import ./servo { Stamp }
 import ./units { Fraction, Temperature, second }
 import ./vote { Source }
 
@@ -15,12 +16,12 @@ pub type Bench {
   pub readonly oscillator: Oscillator = Oscillator(),
   pub readonly references: References = References(),
   noise: random.Rng = random.new(1),
-  pub readonly appliance: Appliance,
+  pub readonly appliance: Appliance = Appliance(),
 }
 
 pub fn Bench.new(now: Int) -> Bench {
-  var bench = Bench { now, second_began: now, appliance: Appliance(now) }
-  bench.poll_now()
+  var bench = Bench { now, second_began: now }
+  bench.tick_appliance()
   bench
 }
 
@@ -32,7 +33,7 @@ pub fn Bench.advance(edit self, elapsed: Int) {
   while @now - @second_began >= @oscillator.second_length() {
     @second_began += @oscillator.second_length()
     @oscillator.tick(edit @noise)
-    @appliance.tick(@references.poll(@second_began, edit @noise))
+    @tick_appliance()
   }
 }
 
@@ -55,7 +56,14 @@ pub fn Bench.stage(edit self, source: Source, fault: Fault) {
   @poll_now()
 }
 
-pub fn Bench.stamp(edit self) -> Timestamp { @appliance.stamp(@fraction()) }
+pub fn Bench.stamp(edit self) -> Stamp? { @appliance.stamp(@fraction()) }
+
+// How far the clock really is ahead of the true time.
+pub fn Bench.true_error(self) -> Int? { (try @appliance.servo).dial.shown(@fraction()) - @now }
+
+fn Bench.tick_appliance(edit self) {
+  @appliance.tick(@references.poll(@second_began, edit @noise))
+}
 
 fn Bench.poll_now(edit self) { @appliance.hear(@references.poll(@now, edit @noise)) }
 

@@ -1,9 +1,60 @@
+import ./references { Skew }
+import ./units { microsecond, millisecond }
+
 const noon = 1_800_000_000 * second
 
-test "left to itself, the clock gains what its oscillator does" {
+fn Bench.read(edit self) -> Stamp { @stamp() else panic("the clock is in service") }
+
+fn Bench.error(edit self) -> Int { @read().time - @now }
+
+fn Bench.stage_all(edit self, fault: Fault) {
+  for source in Source.all { @stage(source, fault) }
+}
+
+test "the clock keeps close to a healthy reference" {
   var bench = Bench(noon)
-  bench.advance(1_000 * second)
-  expect 1_799_000 < bench.stamp().time - bench.now < 1_801_000
+  for _ in 0..300 {
+    bench.advance(1_300 * millisecond)
+    stamp = bench.read()
+    expect (stamp.time - bench.now).abs() <= stamp.error_bound < 20 * microsecond
+  }
+}
+
+test "a skewed minority doesn't move the clock" {
+  var bench = Bench(noon)
+  bench.stage(:gps, :skew(second))
+  bench.stage(:galileo, :skew(second))
+  bench.advance(600 * second)
+  expect bench.error().abs() < 10 * microsecond
+}
+
+test "when every reference moves, the clock follows gradually, and admits the gap meanwhile" {
+  var bench = Bench(noon)
+  direction = each(1, -1)
+  bench.stage_all(:skew(Skew(direction * 100 * millisecond)))
+  bench.advance(101 * second)
+  expect 49 * millisecond < direction * bench.error() < 51 * millisecond
+  expect 49 * millisecond < bench.read().error_bound < 51 * millisecond
+
+  bench.advance(300 * second)
+  expect (direction * bench.error() - 100 * millisecond).abs() < 10 * microsecond
+}
+
+test "without a reference the bound grows each second, and it shrinks when one returns" {
+  var bench = Bench(noon)
+  bench.advance(600 * second)
+  bench.stage_all(:remove)
+  var bound = bench.read().error_bound
+  for _ in 0..1_000 {
+    bench.advance(second + millisecond)
+    stamp = bench.read()
+    expect stamp.error_bound > bound and (stamp.time - bench.now).abs() <= stamp.error_bound
+    bound = stamp.error_bound
+  }
+
+  bench.stage(:ptp, :reconnect)
+  bench.advance(30 * second)
+  expect bench.read().error_bound < bound / 4
 }
 
 test "a skip can reach the last date, but not pass it" {

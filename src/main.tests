@@ -107,6 +107,20 @@ test "removed references don't vote, and an even split leaves no source" {
   })
 }
 
+test "a caller sees the clock go into holdover, and its error bound grow" {
+  with_server(() => {
+    before = ask(`{"op":"time"}`)
+    expect before.at("mode").text() == "following"
+
+    remove(["gps", "galileo", "ptp", "irig", "ntp"])
+    wait(20s)
+    after = ask(`{"op":"time"}`)
+    expect after.at("mode").text() == "holdover" and not after.at("source").has_value()
+    expect after.at("error_bound_ns").int() > before.at("error_bound_ns").int()
+    expect 0 < status().at("true_error_ns").int() <= after.at("error_bound_ns").int()
+  })
+}
+
 test "a test can warm the room, and skip ahead" {
   with_server(() => {
     before = timestamp()

@@ -1,7 +1,7 @@
 // Reads a request, carries it out on the bench, and writes the reply. Each is one JSON object.
 import json { Json, Writer }
 import time
-import ./appliance { Timestamp }
+import ./appliance { Appliance }
 import ./bench { Bench, SkipSeconds }
 import ./references { Delay, Skew }
 import ./vote { Source }
@@ -38,7 +38,7 @@ pub fn answer(edit bench: Bench, datagram: [u8]) -> Text? {
 
 fn run(edit bench: Bench, id: Int?, command: Command) -> Writer {
   match command {
-    :time => return time_reply(id, bench.stamp())
+    :time => return time_reply(id, edit bench)
     :status => return status_reply(id, bench)
     :skew(skew) => bench.stage(skew.source, :skew(skew.ns))
     :delay(delay) => bench.stage(delay.source, :delay(delay.ns))
@@ -61,18 +61,24 @@ fn bad_request(id: Int?, problem: json.Error) -> Writer {
   refusal(id, "bad_request").text("detail", problem.public_message())
 }
 
-fn time_reply(id: Int?, stamp: Timestamp) -> Writer {
-  success(id)
+fn time_reply(id: Int?, edit bench: Bench) -> Writer {
+  stamp = bench.stamp() else return refusal(id, "out_of_service")
+  reply = success(id)
     .text("time", date_text(stamp.time))
     .put("time_ns", json.QuotedInt(stamp.time))
-    .put("source", stamp.source?.name)
+    .int("error_bound_ns", stamp.error_bound)
+  with_mode(reply, bench.appliance)
+}
+
+fn with_mode(take reply: Writer, appliance: Appliance) -> Writer {
+  reply.text("mode", appliance.mode().name).put("source", appliance.selector.selected?.source.name)
 }
 
 fn status_reply(id: Int?, bench: Bench) -> Writer {
-  success(id)
-    .put("source", bench.appliance.selector.selected?.source.name)
+  with_mode(success(id), bench.appliance)
     .decimal("celsius", bench.oscillator.temperature, 1)
     .text("true_time", date_text(bench.now))
+    .int("true_error_ns", bench.true_error())
     .int("true_drift_ppb", bench.oscillator.drift())
     .json_list("references", Source.all.map(source => reference_status(bench, source).finish_raw()))
 }

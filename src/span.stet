@@ -14,4 +14,7 @@ pub fn Span.overlaps(self, other: Span) -> Bool { @low <= other.high and other.l
 pub fn Span.middle(self) -> Int { @low + (@high - @low) / 2 }
 
 // How far the quantity may be from the middle.
-pub fn Span.error(self) -> Int { @high - @middle() }
+pub fn Span.error(self) -> Int { @furthest_from(@middle()) }
+
+// How far the quantity may be from `value`.
+pub fn Span.furthest_from(self, value: Int) -> Int { max(@high - value, value - @low) }
