@@ -1,8 +1,8 @@
-// The clock appliance. It knows only what a real one would: its oscillator's count, and what its
-// references say.
+// The clock appliance. It knows only what a real one would: its oscillator's count and
+// temperature, and what its references say.
 import ./selector { Selector }
 import ./servo { Fix, Servo, Stamp }
-import ./units { Fraction }
+import ./units { Fraction, Temperature }
 import ./vote { Reading }
 
 pub type Appliance {
@@ -23,10 +23,14 @@ pub fn Appliance.new() -> Appliance { Appliance {} }
 
 // Begins the oscillator's next second, with a poll that was taken at that instant. The first poll
 // to find a majority puts the clock in service.
-pub fn Appliance.tick(edit self, take readings: List<Reading>) {
+pub fn Appliance.tick(edit self, take readings: List<Reading>, temperature: Temperature) {
   @selector.hear(readings)
   fix = @fix()
-  if edit @servo is some(servo) { servo.tick(fix) } else { @servo = fix.map(first => Servo(first)) }
+  if edit @servo is some(servo) {
+    servo.tick(fix, temperature)
+  } else if fix is some(first) {
+    @servo = Servo(first, temperature)
+  }
 }
 
 // Takes in a poll from between two ticks. That can change the source, but not yet the steering.

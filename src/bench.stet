@@ -62,7 +62,7 @@ pub fn Bench.stamp(edit self) -> Stamp? { @appliance.stamp(@fraction()) }
 pub fn Bench.true_error(self) -> Int? { (try @appliance.servo).dial.shown(@fraction()) - @now }
 
 fn Bench.tick_appliance(edit self) {
-  @appliance.tick(@references.poll(@second_began, edit @noise))
+  @appliance.tick(@references.poll(@second_began, edit @noise), @oscillator.temperature)
 }
 
 fn Bench.poll_now(edit self) { @appliance.hear(@references.poll(@now, edit @noise)) }

@@ -20,12 +20,48 @@ test "the clock keeps close to a healthy reference" {
   }
 }
 
+test "once it has learned its drift, the clock is within a tenth of a microsecond" {
+  var bench = Bench(noon)
+  bench.advance(120 * second)
+  for _ in 0..300 {
+    bench.advance(1_300 * millisecond)
+    expect bench.error().abs() < 100 and bench.read().error_bound < microsecond
+  }
+}
+
+test "an hour of holdover costs little, unless the room warms up" {
+  var steady = Bench(noon)
+  steady.advance(120 * second)
+  steady.stage_all(:remove)
+  var warmed = copy steady
+  warmed.set_room(450)
+
+  // A majority pins the time to 400 ns at each end of a minute. That's 14 ppb, and 18 with wander.
+  steady.advance(3_600 * second)
+  expect steady.error().abs() <= steady.read().error_bound < 18 * 3_600 + microsecond
+
+  warmed.advance(3_600 * second)
+  expect 4 * millisecond < -warmed.error() <= warmed.read().error_bound < 6 * millisecond
+}
+
+test "a jump in every reference isn't mistaken for drift" {
+  var bench = Bench(noon)
+  bench.advance(150 * second)
+  bench.stage_all(:skew(100 * microsecond))
+  for _ in 0..100 {
+    bench.advance(second)
+    expect bench.appliance.servo?.drift.has(bench.oscillator.drift()) == true
+  }
+
+  expect (bench.error() - 100 * microsecond).abs() < 100
+}
+
 test "a skewed minority doesn't move the clock" {
   var bench = Bench(noon)
   bench.stage(:gps, :skew(second))
   bench.stage(:galileo, :skew(second))
   bench.advance(600 * second)
-  expect bench.error().abs() < 10 * microsecond
+  expect bench.error().abs() < 400
 }
 
 test "when every reference moves, the clock follows gradually, and admits the gap meanwhile" {
@@ -37,7 +73,7 @@ test "when every reference moves, the clock follows gradually, and admits the ga
   expect 49 * millisecond < bench.read().error_bound < 51 * millisecond
 
   bench.advance(300 * second)
-  expect (direction * bench.error() - 100 * millisecond).abs() < 10 * microsecond
+  expect (direction * bench.error() - 100 * millisecond).abs() < 100
 }
 
 test "without a reference the bound grows each second, and it shrinks when one returns" {
@@ -54,7 +90,7 @@ test "without a reference the bound grows each second, and it shrinks when one r
 
   bench.stage(:ptp, :reconnect)
   bench.advance(30 * second)
-  expect bench.read().error_bound < bound / 4
+  expect bench.read().error_bound < microsecond
 }
 
 test "a skip can reach the last date, but not pass it" {

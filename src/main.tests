@@ -129,6 +129,8 @@ test "a test can warm the room, and skip ahead" {
     expect 3_600 * second < timestamp() - before < 3_601 * second
     expect status().at("celsius").float() == 45.0
     expect 598 <= status().at("true_drift_ppb").int() <= 602
+    expect 590 <= status().at("drift_ppb").int() <= 610
+    expect status().at("drift_error_ppb").int() < 20
   })
 }
 

@@ -75,7 +75,10 @@ fn with_mode(take reply: Writer, appliance: Appliance) -> Writer {
 }
 
 fn status_reply(id: Int?, bench: Bench) -> Writer {
+  drift = bench.appliance.servo?.drift
   with_mode(success(id), bench.appliance)
+    .int("drift_ppb", drift?.middle())
+    .int("drift_error_ppb", drift?.error())
     .decimal("celsius", bench.oscillator.temperature, 1)
     .text("true_time", date_text(bench.now))
     .int("true_error_ns", bench.true_error())

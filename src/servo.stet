@@ -1,8 +1,8 @@
 // Steers the dial toward the selected reference, and works out how wrong it may be.
-import ./datasheet
 import ./dial { Dial, Trim }
+import ./drift { Learner }
 import ./span { Span }
-import ./units { Fraction, microsecond, second }
+import ./units { Fraction, Temperature, microsecond, second }
 
 // Each second corrects a quarter of the dial's offset, which smooths out a reference's noise.
 const settling_seconds = 4
@@ -21,19 +21,31 @@ pub data Stamp { time: Int, error_bound: Int }
 
 pub type Servo {
   pub readonly dial: Dial,
-  truth: Span,  // the true time when the oscillator's current second began
-  drift: Span = Span.around(0, datasheet.max_drift),
+  truth: Span,               // the true time when the oscillator's current second began
+  pub readonly drift: Span,  // what the oscillator gains during that second
+  learner: Learner,
 
   // The largest error bound that has been stated since the last fix.
   pub readonly stated_bound: Int = 0,
 }
 
 // Sets the clock. This is the only time that it isn't corrected gradually.
-pub fn Servo.new(fix: Fix) -> Servo { Servo { dial: Dial(fix.target), truth: fix.agreed } }
+pub fn Servo.new(fix: Fix, temperature: Temperature) -> Servo {
+  learner = Learner(fix.agreed, temperature)
+  Servo { dial: Dial(fix.target), truth: fix.agreed, drift: learner.drift_at(temperature), learner }
+}
 
 // Begins the oscillator's next second.
-pub fn Servo.tick(edit self, fix: Fix?) {
+pub fn Servo.tick(edit self, fix: Fix?, temperature: Temperature) {
   claim if fix is none { @stated_bound == old @stated_bound }
+
+  predicted = @truth_at_end()
+  if fix is some(Fix { agreed, .. }) and not agreed.overlaps(predicted) {
+    // Either the references have jumped or the drift was wrong, so it has to be learned again.
+    @learner = Learner(agreed, temperature)
+  } else {
+    @learner.tick(fix?.agreed, temperature)
+  }
 
   var correction = 0
   if fix is some(Fix { target, agreed }) {
@@ -41,9 +53,10 @@ pub fn Servo.tick(edit self, fix: Fix?) {
     @truth = agreed
     @stated_bound = 0
   } else {
-    @truth = @truth_at_end()
+    @truth = predicted
   }
 
+  @drift = @learner.drift_at(temperature)
   @dial.tick(Trim(correction - @drift.middle()))
 }
 

@@ -11,6 +11,24 @@ pub fn Span.has(self, value: Int) -> Bool { @low <= value <= @high }
 
 pub fn Span.overlaps(self, other: Span) -> Bool { @low <= other.high and other.low <= @high }
 
+pub fn Span.intersection(self, other: Span) -> Span? {
+  if @overlaps(other) {
+    Span { low: max(@low, other.low), high: min(@high, other.high) }
+  } else {
+    none
+  }
+}
+
+pub fn Span.including(self, value: Int) -> Span {
+  Span { low: min(@low, value), high: max(@high, value) }
+}
+
+pub fn Span.widened(self, margin: Int) -> Span {
+  require margin >= 0
+
+  Span { low: @low - margin, high: @high + margin }
+}
+
 pub fn Span.middle(self) -> Int { @low + (@high - @low) / 2 }
 
 // How far the quantity may be from the middle.

@@ -112,8 +112,7 @@ pub fn agreed_time(readings: [Reading]) -> Span? {
 }
 
 fn stretched(span: Span?, instant: Int) -> Span {
-  Span { low, high } = span else return Span { low: instant, high: instant }
-  Span { low: min(low, instant), high: max(high, instant) }
+  span?.including(instant) else Span.around(instant, 0)
 }
 
 fn backing(readings: [Reading], instant: Int) -> Int {
