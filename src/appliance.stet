@@ -1,9 +1,9 @@
 // The clock appliance. It knows only what a real one would: its oscillator's count and
 // temperature, and what its references say.
-import ./selector { Selector }
+import ./selector { Refusal, Selector }
 import ./servo { Fix, Servo, Stamp }
 import ./units { Fraction, Temperature }
-import ./vote { Reading }
+import ./vote { Reading, Source }
 
 pub type Appliance {
   pub readonly selector: Selector = Selector(),
@@ -35,6 +35,10 @@ pub fn Appliance.tick(edit self, take readings: List<Reading>, temperature: Temp
 
 // Takes in a poll from between two ticks. That can change the source, but not yet the steering.
 pub fn Appliance.hear(edit self, take readings: List<Reading>) { @selector.hear(readings) }
+
+pub fn Appliance.follow(edit self, source: Source) -> Refusal? { @selector.follow(source) }
+
+pub fn Appliance.cancel_order(edit self) { @selector.cancel_order() }
 
 pub fn Appliance.stamp(edit self, fraction: Fraction) -> Stamp? {
   claim (result is none) == (old @servo is none)

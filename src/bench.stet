@@ -3,6 +3,7 @@ import random
 import ./appliance { Appliance }
 import ./oscillator { Oscillator }
 import ./references { Fault, References }
+import ./selector { Refusal }
 import ./servo { Stamp }
 import ./units { Fraction, Temperature, second }
 import ./vote { Source }
@@ -55,6 +56,10 @@ pub fn Bench.stage(edit self, source: Source, fault: Fault) {
   @references.stage(source, fault)
   @poll_now()
 }
+
+pub fn Bench.follow(edit self, source: Source) -> Refusal? { @appliance.follow(source) }
+
+pub fn Bench.cancel_order(edit self) { @appliance.cancel_order() }
 
 pub fn Bench.stamp(edit self) -> Stamp? { @appliance.stamp(@fraction()) }
 

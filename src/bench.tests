@@ -56,6 +56,15 @@ test "a jump in every reference isn't mistaken for drift" {
   expect (bench.error() - 100 * microsecond).abs() < 100
 }
 
+test "ordered to follow a delayed source, the clock is late by half the delay, and admits it" {
+  var bench = Bench(noon)
+  bench.stage(:ptp, :delay(2 * millisecond))
+  expect bench.follow(:ptp) is none
+  bench.advance(120 * second)
+  expect (bench.error() + millisecond).abs() < 400
+  expect -bench.error() <= bench.read().error_bound < millisecond + 2 * microsecond
+}
+
 test "a skewed minority doesn't move the clock" {
   var bench = Bench(noon)
   bench.stage(:gps, :skew(second))

@@ -107,6 +107,56 @@ test "removed references don't vote, and an even split leaves no source" {
   })
 }
 
+test "a caller can order a change of source, and take the order back" {
+  with_server(() => {
+    order(`{"op":"follow","source":"ptp"}`)
+    expect source() == "ptp"
+    wait(5s)
+    expect source() == "ptp" and status().at("ordered").text() == "ptp"
+
+    order(`{"op":"auto"}`)
+    expect source() == "gps" and not status().at("ordered").has_value()
+  })
+}
+
+test "an order for a contradicted source is refused, with the disagreement shown" {
+  with_server(() => {
+    order(`{"op":"follow","source":"irig"}`)
+    skew("ptp", -3 * millisecond)
+    reply = ask(`{"op":"follow","source":"ptp"}`)
+    expect not reply.at("ok").bool() and reply.at("error").text() == "contradicted"
+
+    rows = reply.at("disagreement").items().list()
+    expect rows.map(row => row.at("with").text()) == ["gps", "galileo", "irig", "ntp"]
+    expect rows.map(row => row.at("tolerance_ns").int()) == [500, 550, 1_400, 50_400]
+    for row in rows {
+      expect (row.at("offset_ns").int() + 3 * millisecond).abs() <= row.at("tolerance_ns").int()
+    }
+
+    expect source() == "irig" and status().at("ordered").text() == "irig"
+  })
+}
+
+test "an order can't break a tie, or name a silent source" {
+  with_server(() => {
+    remove(["galileo", "irig", "ntp"])
+    skew("gps", millisecond)
+    tie = ask(`{"op":"follow","source":"ptp"}`)
+    expect tie.at("error").text() == "unconfirmed"
+    expect tie.at("disagreement").items().map(row => row.at("with").text()) == ["gps"]
+    expect ask(`{"op":"follow","source":"ntp"}`).at("error").text() == "silent"
+    expect source() is none
+  })
+}
+
+test "an order that races with a skew never leaves the skewed source selected" {
+  with_server(() => {
+    requests = [`{"op":"follow","source":"ptp"}`, `{"op":"skew","source":"ptp","ns":3000000}`]
+    _ = simulate(only: [], () => tasks.map_index(2, i => send(requests[i], "caller-{i}")))
+    expect source() == "gps"
+  })
+}
+
 test "a caller sees the clock go into holdover, and its error bound grow" {
   with_server(() => {
     before = ask(`{"op":"time"}`)

@@ -4,11 +4,14 @@ import time
 import ./appliance { Appliance }
 import ./bench { Bench, SkipSeconds }
 import ./references { Delay, Skew }
+import ./selector { Dispute, Refusal }
 import ./vote { Source }
 
 type Command =
   | time
   | status
+  | follow(Target)
+  | auto
   | skew(SkewBy)
   | delay(DelayBy)
   | remove(Target)
@@ -40,6 +43,8 @@ fn run(edit bench: Bench, id: Int?, command: Command) -> Writer {
   match command {
     :time => return time_reply(id, edit bench)
     :status => return status_reply(id, bench)
+    :follow(target) => if bench.follow(target.source) is some(why) { return refused_order(id, why) }
+    :auto => bench.cancel_order()
     :skew(skew) => bench.stage(skew.source, :skew(skew.ns))
     :delay(delay) => bench.stage(delay.source, :delay(delay.ns))
     :remove(target) => bench.stage(target.source, :remove)
@@ -61,6 +66,29 @@ fn bad_request(id: Int?, problem: json.Error) -> Writer {
   refusal(id, "bad_request").text("detail", problem.public_message())
 }
 
+fn refused_order(id: Int?, why: Refusal) -> Writer {
+  match why {
+    :silent => refusal(id, "silent")
+    :contradicted(dispute) => with_disagreement(refusal(id, "contradicted"), dispute)
+    :unconfirmed(dispute) => with_disagreement(refusal(id, "unconfirmed"), dispute)
+  }
+}
+
+// Says how far the ordered source is ahead of each opponent, and how much of that their errors
+// could explain.
+fn with_disagreement(take reply: Writer, dispute: Dispute) -> Writer {
+  ordered = dispute.reading.time
+  rows = dispute.opponents.map(opponent => {
+    json.object()
+      .text("with", opponent.source.name)
+      .int("offset_ns", ordered.middle() - opponent.time.middle())
+      .int("tolerance_ns", ordered.error() + opponent.time.error())
+      .finish_raw()
+  })
+
+  reply.json_list("disagreement", rows)
+}
+
 fn time_reply(id: Int?, edit bench: Bench) -> Writer {
   stamp = bench.stamp() else return refusal(id, "out_of_service")
   reply = success(id)
@@ -77,6 +105,7 @@ fn with_mode(take reply: Writer, appliance: Appliance) -> Writer {
 fn status_reply(id: Int?, bench: Bench) -> Writer {
   drift = bench.appliance.servo?.drift
   with_mode(success(id), bench.appliance)
+    .put("ordered", bench.appliance.selector.ordered?.name)
     .int("drift_ppb", drift?.middle())
     .int("drift_error_ppb", drift?.error())
     .decimal("celsius", bench.oscillator.temperature, 1)
