@@ -18,6 +18,7 @@ pub type Bench {
   pub readonly references: References = References(),
   noise: random.Rng = random.new(1),
   pub readonly appliance: Appliance = Appliance(),
+  pub readonly boot: Int = 1,  // how many times the appliance has started
 }
 
 pub fn Bench.new(now: Int) -> Bench {
@@ -54,6 +55,14 @@ pub fn Bench.set_room(edit self, temperature: Temperature) { @oscillator.room = 
 // fault.
 pub fn Bench.stage(edit self, source: Source, fault: Fault) {
   @references.stage(source, fault)
+  @poll_now()
+}
+
+// The appliance forgets everything, and is out of service until a tick finds a majority. That's the
+// way to set a clock that's too far off to correct gradually.
+pub fn Bench.restart(edit self) {
+  @appliance = Appliance()
+  @boot += 1
   @poll_now()
 }
 

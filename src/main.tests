@@ -171,6 +171,24 @@ test "a caller sees the clock go into holdover, and its error bound grow" {
   })
 }
 
+test "after a restart, the clock is out of service until it has a reference to set itself by" {
+  with_server(() => {
+    before = timestamp()
+    order(`{"op":"follow","source":"irig"}`)
+    remove(["gps", "galileo", "ptp", "irig", "ntp"])
+    order(`{"op":"restart"}`)
+    wait(5s)
+    expect ask(`{"op":"time"}`).at("error").text() == "out_of_service"
+    expect status().at("mode").text() == "out_of_service" and not status().at("ordered").has_value()
+
+    skew("ptp", -3_600 * second)
+    order(`{"op":"reconnect","source":"ptp"}`)
+    wait(1s)
+    expect 3_590 * second < before - timestamp() < 3_594 * second
+    expect ask(`{"op":"time"}`).at("boot").int() == 2
+  })
+}
+
 test "a test can warm the room, and skip ahead" {
   with_server(() => {
     before = timestamp()

@@ -1,7 +1,6 @@
 // Reads a request, carries it out on the bench, and writes the reply. Each is one JSON object.
 import json { Json, Writer }
 import time
-import ./appliance { Appliance }
 import ./bench { Bench, SkipSeconds }
 import ./references { Delay, Skew }
 import ./selector { Dispute, Refusal }
@@ -12,6 +11,7 @@ type Command =
   | status
   | follow(Target)
   | auto
+  | restart
   | skew(SkewBy)
   | delay(DelayBy)
   | remove(Target)
@@ -45,6 +45,7 @@ fn run(edit bench: Bench, id: Int?, command: Command) -> Writer {
     :status => return status_reply(id, bench)
     :follow(target) => if bench.follow(target.source) is some(why) { return refused_order(id, why) }
     :auto => bench.cancel_order()
+    :restart => bench.restart()
     :skew(skew) => bench.stage(skew.source, :skew(skew.ns))
     :delay(delay) => bench.stage(delay.source, :delay(delay.ns))
     :remove(target) => bench.stage(target.source, :remove)
@@ -95,16 +96,18 @@ fn time_reply(id: Int?, edit bench: Bench) -> Writer {
     .text("time", date_text(stamp.time))
     .put("time_ns", json.QuotedInt(stamp.time))
     .int("error_bound_ns", stamp.error_bound)
-  with_mode(reply, bench.appliance)
+  with_mode(reply, bench)
 }
 
-fn with_mode(take reply: Writer, appliance: Appliance) -> Writer {
-  reply.text("mode", appliance.mode().name).put("source", appliance.selector.selected?.source.name)
+fn with_mode(take reply: Writer, bench: Bench) -> Writer {
+  reply.text("mode", bench.appliance.mode().name)
+    .put("source", bench.appliance.selector.selected?.source.name)
+    .int("boot", bench.boot)
 }
 
 fn status_reply(id: Int?, bench: Bench) -> Writer {
   drift = bench.appliance.servo?.drift
-  with_mode(success(id), bench.appliance)
+  with_mode(success(id), bench)
     .put("ordered", bench.appliance.selector.ordered?.name)
     .int("drift_ppb", drift?.middle())
     .int("drift_error_ppb", drift?.error())
