@@ -11,6 +11,7 @@ import net
 import serving
 import shared_state
 import tasks
+import ./repeats { Datagram }
 import ./state { Shared }
 
 const host: Host = "127.0.0.1"
@@ -19,8 +20,6 @@ const max_request_size = 1024
 data Options is cli.Cli {
   port: net.Port,  // where to listen, on this machine
 }
-
-data Datagram { sender: net.Peer, bytes: List<u8> }
 
 fn main() -> u8 {
   Options { port } = cli.read<Options>("master-clock") catch e { return cli.report(e) }
@@ -65,8 +64,8 @@ fn next_datagram(socket: net.Socket) -> tasks.Next<Datagram> {
 }
 
 fn handle_datagram(socket: net.Socket, datagram: Datagram) {
-  reply = shared_state.change(Shared, (state, _) => state.answer(Clock.monotonic(), datagram.bytes))
-    else return
+  reply =
+    shared_state.change(Shared, (state, _) => state.answer(Clock.monotonic(), datagram)) else return
 
   // If the reply is lost, the caller asks again.
   _ = Udp.reply(socket, datagram.sender, "{reply}\n")

@@ -202,6 +202,45 @@ test "a test can warm the room, and skip ahead" {
   })
 }
 
+test "a change with an id is made once, however often it arrives in a minute" {
+  with_server(() => {
+    skip = `{"op":"skip","seconds":3600,"id":1}`
+    start = timestamp()
+    expect send(skip) == send(skip)
+    expect (timestamp() - start) / (3_600 * second) == 1
+
+    _ = send(skip, "another caller")
+    expect (timestamp() - start) / (3_600 * second) == 2
+
+    wait(61s)
+    _ = send(skip)
+    expect (timestamp() - start) / (3_600 * second) == 3
+  })
+}
+
+test "a late copy of an order neither undoes a later one nor overturns a refusal" {
+  with_server(() => {
+    skew("irig", millisecond)
+    orders = [`{"op":"follow","source":"ptp","id":1}`, `{"op":"follow","source":"irig","id":2}`]
+    replies = orders.map(request => send(request))
+    skew("irig", 0)
+    order(`{"op":"follow","source":"galileo"}`)
+
+    expect orders.map(request => send(request)) == replies
+    expect source() == "galileo"
+  })
+}
+
+test "a poll, or a change without an id, is never taken for a copy" {
+  with_server(() => {
+    poll = `{"op":"time","id":1}`
+    expect ask(poll).at("time").text() < ask(poll).at("time").text()
+
+    for _ in 0..2 { order(`{"op":"restart"}`) }
+    expect status().at("boot").int() == 3
+  })
+}
+
 test "a bad request is told what's wrong" {
   with_server(() => {
     request = each(

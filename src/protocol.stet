@@ -28,16 +28,29 @@ type Celsius = Int where -20 <= it <= 70
 data Room { celsius: Celsius }
 data Skip { seconds: SkipSeconds }
 
+pub data Answer {
+  reply: Text,
+
+  // A copy of the request should get this same reply, and do nothing. That takes an id, since a
+  // caller may well mean to make the same change twice.
+  is_once_only: Bool = false,
+}
+
 // Returns none for a datagram that isn't a request. No reply has an "op", so two servers can't be
 // set answering each other forever.
-pub fn answer(edit bench: Bench, datagram: [u8]) -> Text? {
+pub fn answer(edit bench: Bench, datagram: [u8]) -> Answer? {
   request = try json.parse_object(datagram)
   if not request.at("op").has_value() { return none }
 
-  id = request.at("id").opt_int() catch e { return bad_request(none, e).finish() }
-  command = request.root().decode<Command>() catch e { return bad_request(id, e).finish() }
-  run(edit bench, id, command).finish()
+  id = request.at("id").opt_int() catch e { return bad_request(none, e) }
+  command = request.root().decode<Command>() catch e { return bad_request(id, e) }
+  Answer {
+    reply: run(edit bench, id, command).finish(),
+    is_once_only: id is not none and command.is_change(),
+  }
 }
+
+fn Command.is_change(self) -> Bool { self is not :time | :status }
 
 fn run(edit bench: Bench, id: Int?, command: Command) -> Writer {
   match command {
@@ -63,8 +76,8 @@ fn refusal(id: Int?, error: Str) -> Writer {
   json.object().int("id", id).bool("ok", false).text("error", error)
 }
 
-fn bad_request(id: Int?, problem: json.Error) -> Writer {
-  refusal(id, "bad_request").text("detail", problem.public_message())
+fn bad_request(id: Int?, problem: json.Error) -> Answer {
+  Answer { reply: refusal(id, "bad_request").text("detail", problem.public_message()).finish() }
 }
 
 fn refused_order(id: Int?, why: Refusal) -> Writer {
