@@ -3,7 +3,7 @@
 import ./selector { Refusal, Selector }
 import ./servo { Fix, Servo, Stamp }
 import ./units { Fraction, Temperature }
-import ./vote { Reading, Source }
+import ./vote { Reading, Source, majority_allows }
 
 pub type Appliance {
   pub readonly selector: Selector = Selector(),
@@ -24,6 +24,13 @@ pub fn Appliance.new() -> Appliance { Appliance {} }
 // Begins the oscillator's next second, with a poll that was taken at that instant. The first poll
 // to find a majority puts the clock in service.
 pub fn Appliance.tick(edit self, take readings: List<Reading>, temperature: Temperature) {
+  // Whichever minority is wrong, the error bound allows for the true time.
+  claim every instant: Int {
+    if majority_allows(old readings, instant) {
+      @servo is some(servo) and servo.truth.low <= instant <= servo.truth.high
+    }
+  }
+
   @selector.hear(readings)
   fix = @fix()
   if edit @servo is some(servo) {

@@ -1,4 +1,5 @@
 // Steers the dial toward the selected reference, and works out how wrong it may be.
+import ./datasheet
 import ./dial { Dial, Trim }
 import ./drift { Learner }
 import ./span { Span }
@@ -21,13 +22,14 @@ pub data Stamp { time: Int, error_bound: Int }
 
 pub type Servo {
   pub readonly dial: Dial,
-  truth: Span,               // the true time when the oscillator's current second began
+  pub readonly truth: Span,  // the true time when the oscillator's current second began
   pub readonly drift: Span,  // what the oscillator gains during that second
   learner: Learner,
 
   // The largest error bound that has been stated since the last fix.
   pub readonly stated_bound: Int = 0,
 }
+  claim -datasheet.max_drift <= @drift.low and @drift.high <= datasheet.max_drift
 
 // Sets the clock. This is the only time that it isn't corrected gradually.
 pub fn Servo.new(fix: Fix, temperature: Temperature) -> Servo {
@@ -37,7 +39,16 @@ pub fn Servo.new(fix: Fix, temperature: Temperature) -> Servo {
 
 // Begins the oscillator's next second.
 pub fn Servo.tick(edit self, fix: Fix?, temperature: Temperature) {
+  claim @dial.start == (old @dial).end()
+  claim if fix is some(new) { @truth == new.agreed }
   claim if fix is none { @stated_bound == old @stated_bound }
+
+  // Without a fix, no possible true time is lost.
+  claim every began in (old @truth.low)..=(old @truth.high) {
+    every drift in (old @drift.low)..=(old @drift.high) {
+      if fix is none { @truth.low <= began + second - drift <= @truth.high }
+    }
+  }
 
   predicted = @truth_at_end()
   if fix is some(Fix { agreed, .. }) and not agreed.overlaps(predicted) {
@@ -64,6 +75,19 @@ pub fn Servo.stamp(edit self, fraction: Fraction) -> Stamp {
   claim result.time > old @dial.latest and @dial.latest == result.time
   claim result.error_bound >= old @stated_bound and @stated_bound == result.error_bound
 
+  // If `truth` and `drift` are right, the true time is within the bound.
+  claim every began in @truth.low..=@truth.high {
+    every drift in @drift.low..=@drift.high {
+      every elapsed: Int {
+        if is_counted_as(elapsed, fraction, drift) {
+          (result.time - (began + elapsed)).abs() <= result.error_bound
+        }
+      }
+    }
+  } by {
+    furthest_at_an_end(@dial.start - began, @dial.trim, drift, fraction, elapsed)
+  }
+
   time = @dial.stamp(fraction)
 
   // To stay ahead of the last timestamp, this one may be a little ahead of the dial.
@@ -81,4 +105,17 @@ fn Servo.worst_error(self) -> Int {
 
 fn Servo.truth_at_end(self) -> Span {
   Span { low: @truth.low + second - @drift.high, high: @truth.high + second - @drift.low }
+}
+
+// Whether an oscillator with this drift has counted `fraction` after `elapsed` true nanoseconds.
+spec fn is_counted_as(elapsed: Int, fraction: Int, drift: Int) -> Bool {
+  fraction * (second - drift) <= elapsed * second < (fraction + 1) * (second - drift)
+}
+
+// `ahead` is how far the dial is ahead of the true time as the second begins.
+proof fn furthest_at_an_end(ahead: Int, trim: Trim, drift: Int, fraction: Fraction, elapsed: Int) {
+  claim if drift.abs() <= datasheet.max_drift and is_counted_as(elapsed, fraction, drift) {
+    (ahead + fraction * (second + trim) / second - elapsed).abs()
+      <= max(ahead.abs(), (ahead + trim + drift).abs()) + rounding_error
+  }
 }
