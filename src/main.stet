@@ -7,7 +7,7 @@
 
 import cli
 import io
-import net
+import net { LocalPort }
 import serving
 import shared_state
 import tasks
@@ -18,15 +18,16 @@ const host: Host = "127.0.0.1"
 const max_request_size = 1024
 
 data Options is cli.Cli {
-  port: net.Port,  // where to listen, on this machine
+  port: net.Port,  // where to listen, on this machine, or 0 for any free port
 }
 
 fn main() -> u8 {
   Options { port } = cli.read<Options>("master-clock") catch e { return cli.report(e) }
   _serving = serving.begin()
   socket = net.listen_udp(host, port) catch e { return io.report(1, "master-clock: {e}") }
+  bound_port = LocalPort.of_socket(socket) else panic("an open UDP socket has a port")
   with Shared = state.new() {
-    Console.line("listening on 127.0.0.1:{port}")
+    Console.line("listening on 127.0.0.1:{bound_port}")
     was_told_to_stop = tasks.cancel_when(() => serve(socket), tick_until_told_to_stop)
     if was_told_to_stop { 0 } else { io.report(1, "master-clock: the socket failed") }
   }

@@ -7,15 +7,15 @@ import subprocess
 import time
 from concurrent.futures import ThreadPoolExecutor
 
-PORT = int(os.environ["PORT"])
 SOURCES = ["gps", "galileo", "ptp", "irig", "ntp"]
 
 
 class Caller:
-    def __init__(self):
+    def __init__(self, port):
+        self.port = port
         self.socket = socket.socket(socket.AF_INET, socket.SOCK_DGRAM)
         self.socket.settimeout(30)
-        self.socket.connect(("127.0.0.1", PORT))
+        self.socket.connect(("127.0.0.1", port))
 
     def ask(self, op, **fields):
         self.socket.send(json.dumps({"op": op, **fields}).encode())
@@ -26,16 +26,16 @@ class Caller:
         assert reply["ok"], reply
 
 
-def poll(count):
-    caller = Caller()
-    return [caller.ask("time") for _ in range(count)]
+def poll(port):
+    caller = Caller(port)
+    return [caller.ask("time") for _ in range(2000)]
 
 
 def check_concurrent_polls_in_holdover(caller):
     for source in SOURCES:
         caller.order("remove", source=source)
     with ThreadPoolExecutor(16) as pool:
-        runs = list(pool.map(poll, [2000] * 16))
+        runs = list(pool.map(poll, [caller.port] * 16))
 
     for run in runs:
         times = [int(reply["time_ns"]) for reply in run]
@@ -82,10 +82,9 @@ def check_junk_is_ignored(caller):
     assert caller.ask("status", id=5)["id"] == 5
 
 
-server = subprocess.Popen([os.environ["PROGRAM"], "--port", str(PORT)], stdout=subprocess.PIPE)
+server = subprocess.Popen([os.environ["PROGRAM"], "--port", "0"], stdout=subprocess.PIPE)
 try:
-    assert server.stdout.readline().decode() == f"listening on 127.0.0.1:{PORT}\n"
-    caller = Caller()
+    caller = Caller(int(server.stdout.readline().removeprefix(b"listening on 127.0.0.1:")))
     assert abs(int(caller.ask("time")["time_ns"]) - time.time_ns()) < 5 * 10**9
     check_concurrent_polls_in_holdover(caller)
     check_longest_skip(caller)
