@@ -107,3 +107,16 @@ test "a skip can reach the last date, but not pass it" {
   expect not bench.skip(11) and bench.now == last_date - 10 * second
   expect bench.skip(10) and bench.now == last_date
 }
+
+test "at the last date, the clock can be as wrong as any skew makes it" {
+  var bench = Bench(last_date - 200 * second)
+  most = each(1, -1) * 1_000_000_000 * second
+  bench.stage_all(:skew(Skew(most)))
+  bench.restart()
+  bench.advance(100 * second)
+  expect (bench.error() - most).abs() < 10 * microsecond
+
+  bench.stage_all(:skew(Skew(-most)))
+  bench.advance(100 * second)
+  expect (bench.read().error_bound - 2 * most.abs()).abs() < second
+}
