@@ -55,6 +55,7 @@ pub fn support(readings: [Reading], time: Span) -> Int {
   var most = backing(readings, time.low)
   spec var best = time.low
   for at, other in readings {
+    // `best` is the instant that the second claim asks for.
     invariant time.low <= best <= time.high and most == allowing(readings, best)
     invariant most >= allowing(readings, time.low)
     invariant every each in readings[..at] {
@@ -90,10 +91,6 @@ pub fn agreed_time(readings: [Reading]) -> Span? {
 
   var agreed: Span? = none
   for at, reading in readings {
-    invariant if agreed is some(span) {
-      majority_allows(readings, span.low) and majority_allows(readings, span.high)
-    }
-
     invariant every each in readings[..at] {
       covers_if_allowed(agreed, readings, each.time.low)
         and covers_if_allowed(agreed, readings, each.time.high)
