@@ -19,3 +19,17 @@
 5. As long as most of the references that answer are right, the true time is within the stated bound.
 6. The clock never jumps while it's in service. It corrects by about half a millisecond a second at
    most.
+
+## Other rules
+- Two readings contradict each other when their error ranges don't overlap, so a skew that's
+  smaller than the other references' errors goes unnoticed.
+- A reference's own vote counts toward the majority that confirms it.
+- The error bound comes from all that a majority allows, and not from the selected source alone.
+  With five healthy references it's about 450 ns.
+- A fault or an order changes the selected source at once. The steering and the error bound follow
+  at the oscillator's next second.
+- Until it has measured its drift for a minute, the clock assumes up to 10 parts per million. It
+  goes back to that whenever the majority's time jumps.
+- In holdover the clock keeps cancelling its learned drift, but stops any correction in progress.
+- A restart forgets the order and the learned drift. Staged faults and the temperature stay.
+- Nothing is saved. The true time starts from the machine's date, and ignores later changes to it.

@@ -1,3 +1,106 @@
 # Master clock appliance
 
-A UDP server that plays a precision clock. SPEC.md says what it's for.
+A UDP server that plays a precision clock, so that you can test what depends on one. It votes among
+five simulated references, steers a drifting oscillator toward the one that it selects, learns that
+drift, and states how wrong it may be. A test can skew, delay or remove any reference, heat the
+room, and skip ahead to see what follows.
+
+## Try it
+
+    stet build
+    tmp/main --port 9123
+
+It listens on 127.0.0.1 only. With `--port 0` it picks a port and prints it. In another bash shell:
+
+    exec 3<>/dev/udp/127.0.0.1/9123
+    ask() { echo "$1" >&3; dd bs=2k count=1 <&3 2>/dev/null; }
+
+    ask '{"op":"skip","seconds":120}'   # Give it time to learn its drift.
+    ask '{"op":"time"}'                 # It follows gps, with a bound of about 450 ns.
+
+    ask '{"op":"skew","source":"gps","ns":3000000}'
+    ask '{"op":"time"}'                 # It has moved to galileo.
+    ask '{"op":"follow","source":"gps"}'   # Refused, with the disagreement shown.
+
+    for s in gps galileo ptp irig ntp; do ask '{"op":"remove","source":"'$s'"}'; done
+    ask '{"op":"temperature","celsius":45}'
+    ask '{"op":"skip","seconds":3600}'
+    ask '{"op":"time"}'                 # In holdover, it admits to 5.7 ms.
+    ask '{"op":"status"}'               # It's really 4.2 ms slow.
+
+## Protocol
+
+A request is one JSON object in one datagram, and so is its reply. A datagram gets no reply if it's
+over 1,024 bytes, or isn't a JSON object with an `op`.
+
+| `op` | Fields | What it does |
+|-|-|-|
+| `time` | | Returns a timestamp, its error bound and the selected source. |
+| `status` | | Returns each reference's verdict and faults, the learned drift, and the simulation's true time, error and drift. |
+| `follow` | `source` | Orders a change of source. Whenever no majority confirms that source, the clock chooses for itself, and it goes back when one does. |
+| `auto` | | Cancels the order. The clock then selects the most exact reading in the largest group that agrees. |
+| `restart` | | Takes the clock out of service until a majority agrees, and then sets it in one step. |
+| `skew` | `source`, `ns` | Makes a reference wrong by this much, up to 10^18 either way. 0 mends it. |
+| `delay` | `source`, `ns` | Delays its answers, which makes it late and less exact by half as much. From a second up, it's silent. 0 mends it. |
+| `remove`, `reconnect` | `source` | Unplugs a reference, or plugs it back in. |
+| `temperature` | `celsius` | Sets the room, in whole degrees from -20 to 70. The crystal follows at 0.1 °C a second. |
+| `skip` | `seconds` | Simulates up to 86,400 seconds at once, as far as the year 2200. |
+
+The sources are `gps` (±100 ns), `galileo` (±150 ns), `ptp` (±400 ns), `irig` (±1 µs) and `ntp`
+(±50 µs). The reply to `time` looks like this:
+
+    {"id":null,"ok":true,"time":"2027-01-07T21:50:41.588382996Z","time_ns":"1799358641588382996",
+     "error_bound_ns":458,"mode":"following","source":"gps","boot":1}
+
+`mode` is `following`, or `holdover` if no majority agrees, and then `source` is null. `boot` counts
+the starts. Timestamps increase within one boot, but a restart may set the clock back.
+
+A refusal has `"ok":false` and an `error`:
+
+| `error` | Why |
+|-|-|
+| `contradicted` | A majority contradicts the ordered source. `disagreement` has a row for each opponent, such as `{"with":"ptp","offset_ns":2999849,"tolerance_ns":500}`: how far the source is ahead of it, and how much their errors could explain. |
+| `unconfirmed` | No majority confirms or contradicts it, as in a tie. This has a `disagreement` too. |
+| `silent` | The ordered source isn't answering. |
+| `out_of_service` | The clock has restarted, and hasn't been set yet. |
+| `past_last_date` | The skip would go past the start of 2200. |
+| `bad_request` | `detail` says what's wrong. |
+
+A request may have an integer `id`, which its reply repeats. Give each change a new one, and it's
+safe to send again: for a minute, the same bytes from the same socket get the first reply and do
+nothing. The server remembers the last 10,000 of those. `time` and `status` are always answered
+afresh. UDP can reorder replies, so use ids to put timestamps in the order that you asked for them.
+
+## What's proved, and what's only tested
+
+Proved of the appliance, from one restart to the next:
+- Each timestamp is later than all before it.
+- While no source is selected, the stated error bound never shrinks.
+- The selected source is never one that the majority contradicts, and there is one whenever a
+  majority agrees.
+- An order for a source that the majority contradicts is refused, changes nothing, and names exactly
+  the readings that contradict it. An order for one of an agreeing majority is carried out.
+- The error bound covers every time that the majority allowed, carried forward at any drift in the
+  range that the clock has learned.
+- Each second of the clock begins where the last one ended.
+
+Checked as it runs: the clock's rate stays within 510 parts per million of its oscillator's, and no
+number overflows. A check that fails is a panic, and never a wrong answer.
+
+Only tested:
+- That the learned range holds the real drift, and so that the true time is within the bound.
+  Generated runs of faults, orders and temperatures check that. It can't hold while most of the
+  answering references are wrong, and may take three minutes of healthy ones to hold again.
+- How closely the clock follows its source, and which source it prefers.
+- The protocol, including the numbers in a disagreement, repeated datagrams and callers who act at
+  once.
+
+## The code
+
+- **The appliance** (src/appliance.stet) never sees the true time. `vote` and `selector` choose the
+  source, `servo` steers the `dial` and states the bound, and `drift` learns what the
+  `datasheet` leaves open.
+- **The bench** (src/bench.stet) has the true time, the `oscillator` and the `references`.
+- **The server** is `main`, `state`, `protocol` and `repeats`.
+
+NOTES.md has the open questions about the spec, and the rules that must always hold.
