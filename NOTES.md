@@ -16,7 +16,8 @@
 3. An order to follow a source that the majority contradicts is refused, with the disagreement
    shown, and changes nothing.
 4. The clock never follows a source that the majority contradicts, even one that it was ordered to.
-5. As long as most of the references that answer are right, the true time is within the stated bound.
+5. The true time is within the stated bound, unless most of the references that answered have been
+   wrong. Three minutes of healthy references make up for that.
 6. The clock never jumps while it's in service. It corrects by about half a millisecond a second at
    most.
 

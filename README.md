@@ -80,8 +80,8 @@ Proved of the appliance, from one restart to the next:
   majority agrees.
 - An order for a source that the majority contradicts is refused, changes nothing, and names exactly
   the readings that contradict it. An order for one of an agreeing majority is carried out.
-- The error bound covers every time that the majority allowed, carried forward at any drift in the
-  range that the clock has learned.
+- The clock polls each second. Its error bound covers every time that the last such poll's majority
+  allowed, carried forward at any drift in the range that the clock has learned.
 - Each second of the clock begins where the last one ended.
 
 Checked as it runs: the clock's rate stays within 510 parts per million of its oscillator's, and no
