@@ -3,7 +3,7 @@
 import ./selector { Refusal, Selector }
 import ./servo { Fix, Servo, Stamp }
 import ./units { Fraction, Temperature }
-import ./vote { Reading, Source, majority_allows }
+import ./vote { Reading, Source, majority_agrees, majority_allows }
 
 pub type Appliance {
   pub readonly selector: Selector = Selector(),
@@ -64,12 +64,20 @@ pub fn Appliance.stamp(edit self, fraction: Fraction) -> Stamp? {
 pub type Mode = out_of_service | following | holdover
 
 pub fn Appliance.mode(self) -> Mode {
+  claim (result is :out_of_service) == (@servo is none)
+  claim (result is :following) == (@servo is not none and majority_agrees(@selector.readings))
+
   if @servo is none { return :out_of_service }
   if @selector.selected is none { :holdover } else { :following }
 }
 
 fn Appliance.fix(self) -> Fix? {
+  claim (result is not none) == majority_agrees(@selector.readings)
+
   selected = try @selector.selected
+
+  // So the panic below is never reached.
+  prove vote.agreed_time(@selector.readings) is not none
   agreed = vote.agreed_time(@selector.readings) else panic("a selected source has a majority")
   Fix { target: selected.time.middle(), agreed }
 }

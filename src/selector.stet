@@ -1,5 +1,5 @@
 // Chooses the reference to follow.
-import ./vote { Reading, Source, majority_allows, majority_contradicts }
+import ./vote { Reading, Source, majority_agrees, majority_confirms, majority_contradicts }
 
 pub type Selector {
   pub readonly readings: List<Reading> = [],  // from the latest poll
@@ -13,6 +13,10 @@ pub type Selector {
     @readings.has(reading) and not majority_contradicts(@readings, reading.time)
   }
 
+  // Its source is one of a majority that agree. So a tie leaves it none, as silence does.
+  claim if @selected is some(reading) { majority_confirms(@readings, reading.time) }
+  claim (@selected is not none) == majority_agrees(@readings)
+
 // A source's reading, and the readings that contradict it.
 pub data Dispute { reading: Reading, opponents: List<Reading> }
 
@@ -23,11 +27,6 @@ pub fn Selector.new() -> Selector { Selector {} }
 // Takes in a new poll.
 pub fn Selector.hear(edit self, take readings: List<Reading>) {
   claim @readings == old readings and @ordered == old @ordered
-
-  // If a majority agrees on any time, the clock has a source.
-  claim every instant: Int {
-    if majority_allows(@readings, instant) { @selected is not none }
-  }
 
   @selected = choose(readings, @ordered)
   @readings = readings
@@ -48,12 +47,10 @@ pub fn Selector.follow(edit self, source: Source) -> Refusal? {
       )
   }
 
-  // An order for a source that's one of a majority is accepted.
-  claim if (old self).reading_from(source) is some(reading) {
-    every instant in reading.time.low..=reading.time.high {
-      if majority_allows(old @readings, instant) { result is none }
-    }
-  }
+  // An order is accepted just when its source is one of a majority, so it can't break a tie.
+  claim (result is none)
+    == ((old self).reading_from(source) is some(reading)
+      and majority_confirms(old @readings, reading.time))
 
   reading = @reading_from(source) else return :silent
   dispute = Dispute { reading, opponents: vote.opponents(@readings, reading.time) }
@@ -86,6 +83,9 @@ fn choose(readings: [Reading], ordered: Source?) -> Reading? {
   claim if result is some(reading) {
     readings.has(reading) and not majority_contradicts(readings, reading.time)
   }
+
+  claim if result is some(reading) { majority_confirms(readings, reading.time) }
+  claim (result is not none) == majority_agrees(readings)
 
   confirmed = readings.filter(reading => vote.verdict(readings, reading.time) is :confirmed)
   if confirmed.first_where(reading => reading.source == ordered) is some(reading) { return reading }

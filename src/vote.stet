@@ -28,15 +28,22 @@ pub spec fn majority_allows(readings: [Reading], instant: Int) -> Bool {
   2 * allowing(readings, instant) > readings.size
 }
 
+// It's false in a tie, and when no reference answers.
+pub spec fn majority_agrees(readings: [Reading]) -> Bool {
+  any instant: Int { majority_allows(readings, instant) }
+}
+
+pub spec fn majority_confirms(readings: [Reading], time: Span) -> Bool {
+  any instant in time.low..=time.high { majority_allows(readings, instant) }
+}
+
 pub spec fn majority_contradicts(readings: [Reading], time: Span) -> Bool {
   2 * readings.count(each => each.time.high < time.low or each.time.low > time.high) > readings.size
 }
 
 pub fn verdict(readings: [Reading], time: Span) -> Verdict {
   claim (result is :contradicted) == majority_contradicts(readings, time)
-  claim every instant in time.low..=time.high {
-    if majority_allows(readings, instant) { result is :confirmed }
-  }
+  claim (result is :confirmed) == majority_confirms(readings, time)
 
   if is_majority(support(readings, time), readings) { return :confirmed }
   if is_majority(opponents(readings, time).size, readings) { :contradicted } else { :unconfirmed }
