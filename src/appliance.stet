@@ -1,7 +1,7 @@
 // The clock appliance. It knows only what a real one would: its oscillator's count and
 // temperature, and what its references say.
-import ./selector { Refusal, Selector }
-import ./servo { Fix, Servo, Stamp }
+import ./selector { Refusal, Selector, is_right_answer }
+import ./servo { Fix, Servo, Stamp, is_counted_as }
 import ./units { Fraction, Temperature }
 import ./vote { Reading, Source, majority_agrees, majority_allows }
 
@@ -24,6 +24,8 @@ pub fn Appliance.new() -> Appliance { Appliance {} }
 // Begins the oscillator's next second, with a poll that was taken at that instant. The first poll
 // to find a majority puts the clock in service.
 pub fn Appliance.tick(edit self, take readings: List<Reading>, temperature: Temperature) {
+  claim @selector.readings == old readings
+
   // Whichever minority is wrong, the error bound allows for the true time.
   claim every instant: Int {
     if majority_allows(old readings, instant) {
@@ -41,9 +43,22 @@ pub fn Appliance.tick(edit self, take readings: List<Reading>, temperature: Temp
 }
 
 // Takes in a poll from between two ticks. That can change the source, but not yet the steering.
-pub fn Appliance.hear(edit self, take readings: List<Reading>) { @selector.hear(readings) }
+pub fn Appliance.hear(edit self, take readings: List<Reading>) {
+  claim @selector.readings == old readings and identical(@servo, old @servo)
 
-pub fn Appliance.follow(edit self, source: Source) -> Refusal? { @selector.follow(source) }
+  @selector.hear(readings)
+}
+
+pub fn Appliance.follow(edit self, source: Source) -> Refusal? {
+  claim is_right_answer(result, old @selector.readings, source)
+  claim if result is none { @obeys(source) } else { identical(self, old self) }
+
+  @selector.follow(source)
+}
+
+pub spec fn Appliance.obeys(self, source: Source) -> Bool {
+  @selector.ordered == source and @selector.selected?.source == source
+}
 
 pub fn Appliance.cancel_order(edit self) { @selector.cancel_order() }
 
@@ -55,6 +70,17 @@ pub fn Appliance.stamp(edit self, fraction: Fraction) -> Stamp? {
 
   claim if @servo is some(after) and result is some(stamp) {
     after.dial.latest == stamp.time and after.stated_bound == stamp.error_bound
+  }
+
+  // If the servo's `truth` and `drift` are right, the true time is within the bound.
+  claim if old @servo is some(before) and result is some(stamp) {
+    every began in before.truth.low..=before.truth.high {
+      every drift in before.drift.low..=before.drift.high {
+        every elapsed: Int {
+          if is_counted_as(elapsed, fraction, drift) { stamp.covers(began + elapsed) }
+        }
+      }
+    }
   }
 
   edit servo = @servo else return none

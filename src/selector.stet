@@ -22,6 +22,26 @@ pub data Dispute { reading: Reading, opponents: List<Reading> }
 
 pub type Refusal = silent | contradicted(Dispute) | unconfirmed(Dispute)
 
+// How an order to follow `source` has to be answered.
+pub spec fn is_right_answer(refusal: Refusal?, readings: [Reading], source: Source) -> Bool {
+  reading = readings.first_where(each => each.source == source) else return refusal is some(:silent)
+
+  if majority_contradicts(readings, reading.time) {
+    refusal is some(:contradicted(dispute)) and dispute.shows(reading, readings)
+  } else if majority_confirms(readings, reading.time) {
+    refusal is none
+  } else {
+    refusal is some(:unconfirmed(dispute)) and dispute.shows(reading, readings)
+  }
+}
+
+spec fn Dispute.shows(self, reading: Reading, readings: [Reading]) -> Bool {
+  @reading == reading
+    and @opponents == readings.filter(
+      other => other.time.high < reading.time.low or other.time.low > reading.time.high
+    )
+}
+
 pub fn Selector.new() -> Selector { Selector {} }
 
 // Takes in a new poll.
@@ -34,23 +54,10 @@ pub fn Selector.hear(edit self, take readings: List<Reading>) {
 
 // Carries out an order to follow a source, or says why it's refused.
 pub fn Selector.follow(edit self, source: Source) -> Refusal? {
+  claim is_right_answer(result, old @readings, source)
+  claim @readings == old @readings
   claim if result is none { @ordered == source and @selected?.source == source }
   claim if result is not none { identical(self, old self) }
-
-  // The refusal names exactly the readings that contradict the source.
-  claim if (old self).reading_from(source) is some(reading)
-      and majority_contradicts(old @readings, reading.time) {
-    result is some(:contradicted(dispute))
-      and dispute.reading == reading
-      and dispute.opponents == (old @readings).filter(
-        other => other.time.high < reading.time.low or other.time.low > reading.time.high
-      )
-  }
-
-  // An order is accepted just when its source is one of a majority, so it can't break a tie.
-  claim (result is none)
-    == ((old self).reading_from(source) is some(reading)
-      and majority_confirms(old @readings, reading.time))
 
   reading = @reading_from(source) else return :silent
   dispute = Dispute { reading, opponents: vote.opponents(@readings, reading.time) }
@@ -66,6 +73,8 @@ pub fn Selector.follow(edit self, source: Source) -> Refusal? {
 }
 
 pub fn Selector.cancel_order(edit self) {
+  claim @ordered is none and @readings == old @readings
+
   @ordered = none
   @selected = choose(@readings, none)
 }

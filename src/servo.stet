@@ -20,6 +20,8 @@ pub data Fix {
 
 pub data Stamp { time: Int, error_bound: Int }
 
+pub spec fn Stamp.covers(self, true_time: Int) -> Bool { (@time - true_time).abs() <= @error_bound }
+
 pub type Servo {
   pub readonly dial: Dial,
   pub readonly truth: Span,  // the true time when the oscillator's current second began
@@ -79,9 +81,7 @@ pub fn Servo.stamp(edit self, fraction: Fraction) -> Stamp {
   claim every began in @truth.low..=@truth.high {
     every drift in @drift.low..=@drift.high {
       every elapsed: Int {
-        if is_counted_as(elapsed, fraction, drift) {
-          (result.time - (began + elapsed)).abs() <= result.error_bound
-        }
+        if is_counted_as(elapsed, fraction, drift) { result.covers(began + elapsed) }
       }
     }
   } by {
@@ -108,7 +108,7 @@ fn Servo.truth_at_end(self) -> Span {
 }
 
 // Whether an oscillator with this drift has counted `fraction` after `elapsed` true nanoseconds.
-spec fn is_counted_as(elapsed: Int, fraction: Int, drift: Int) -> Bool {
+pub spec fn is_counted_as(elapsed: Int, fraction: Int, drift: Int) -> Bool {
   fraction * (second - drift) <= elapsed * second < (fraction + 1) * (second - drift)
 }
 
