@@ -171,6 +171,22 @@ test "a caller sees the clock go into holdover, and its error bound grow" {
   })
 }
 
+test "in a tie, a caller sees holdover and a bound that keeps growing" {
+  with_server(() => {
+    wait(120s)
+    remove(["ntp"])
+    for source in ["gps", "ptp"] { skew(source, millisecond) }
+
+    var bound = 0
+    for _ in 0..5 {
+      wait(2s)
+      reply = ask(`{"op":"time"}`)
+      expect reply.at("mode").text() == "holdover" and reply.at("error_bound_ns").int() > bound
+      bound = reply.at("error_bound_ns").int()
+    }
+  })
+}
+
 test "after a restart, the clock is out of service until it has a reference to set itself by" {
   with_server(() => {
     before = timestamp()

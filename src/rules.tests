@@ -1,10 +1,13 @@
 // Runs the bench through generated sequences of faults, orders and polls, and checks the rules in
 // NOTES.md from what a caller sees and from the true time.
+import json
 import ./bench { Bench }
+import ./protocol
 import ./references { Delay, Skew }
 import ./servo { Stamp }
+import ./span { Span }
 import ./units { Temperature, microsecond, millisecond, second }
-import ./vote { Source }
+import ./vote { Reading, Source }
 
 // Each is near a threshold: a reference's accuracy, the poll's timeout or the largest skew.
 table Amount | ns: Int {
@@ -27,6 +30,7 @@ type Step =
   | wait(Pause)
   | skew(Source, Amount, is_ahead: Bool)
   | skew_all(Amount, is_ahead: Bool)
+  | split(Amount)  // two against two, which is a tie unless the amount is slight
   | delay(Source, Amount)
   | remove(Source)
   | remove_all
@@ -40,6 +44,14 @@ fn skew_of(size: Amount, is_ahead: Bool) -> Skew {
   Skew(if is_ahead { size.ns } else { -size.ns })
 }
 
+fn mend_all(edit bench: Bench) {
+  for source in Source.all {
+    bench.stage(source, :skew(0))
+    bench.stage(source, :delay(0))
+    bench.stage(source, :reconnect)
+  }
+}
+
 fn take_step(edit bench: Bench, step: Step) {
   match step {
     :wait(pause) => bench.advance(pause.ns)
@@ -47,15 +59,89 @@ fn take_step(edit bench: Bench, step: Step) {
     :skew_all(size, is_ahead) => for source in Source.all {
       bench.stage(source, :skew(skew_of(size, is_ahead)))
     }
+    :split(size) => {
+      mend_all(edit bench)
+      bench.stage(:ntp, :remove)
+      for source in [Source.gps, :ptp] { bench.stage(source, :skew(Skew(size.ns))) }
+    }
     :delay(source, size) => bench.stage(source, :delay(Delay(size.ns)))
     :remove(source) => bench.stage(source, :remove)
     :remove_all => for source in Source.all { bench.stage(source, :remove) }
     :reconnect(source) => bench.stage(source, :reconnect)
     :set_room(temperature) => bench.set_room(temperature)
-    :follow(source) => _ = bench.follow(source)
+    :follow(source) => check_order(edit bench, source)
     :auto => bench.cancel_order()
     :restart => bench.restart()
   }
+}
+
+// A slow model of the vote. If a group of readings share any instant, they share the last of their
+// starts.
+fn is_in_a_majority(reading: Reading, readings: [Reading]) -> Bool {
+  readings.any(last => {
+    group = readings.filter(other => other.time.low <= last.time.low <= other.time.high)
+    group.has(reading) and 2 * group.size > readings.size
+  })
+}
+
+fn has_reference(bench: Bench) -> Bool {
+  readings = bench.appliance.selector.readings
+  readings.any(reading => is_in_a_majority(reading, readings))
+}
+
+fn ask(edit bench: Bench, take request: json.Writer) -> json.Doc {
+  answer = protocol.answer(edit bench, request.finish()) else panic("a request gets a reply")
+  json.parse(answer.reply)
+}
+
+fn check_order(edit bench: Bench, source: Source) {
+  before = bench.appliance.selector
+  reply = ask(edit bench, json.object().text("op", "follow").text("source", source.name))
+  after = bench.appliance.selector
+
+  heard = before.readings.first_where(reading => reading.source == source)
+  if heard is some(confirmed) and is_in_a_majority(confirmed, before.readings) {
+    expect reply.at("ok").bool() and after.selected == confirmed and after.ordered == source
+    return
+  }
+
+  expect not reply.at("ok").bool() and after == before
+  error = reply.at("error").text()
+  time = heard?.time else {
+    expect error == "silent"
+    return
+  }
+
+  opponents = before.readings.filter(other => gap(time, other.time) > 0)
+  is_outvoted = 2 * opponents.size > before.readings.size
+  expect error == if is_outvoted { "contradicted" } else { "unconfirmed" }
+
+  rows = reply.at("disagreement").items().list()
+  expect rows.map(row => row.at("with").text()) == opponents.map(other => "{other.source.name}")
+  for at, other in opponents {
+    offset = rows[at].at("offset_ns").int()
+    tolerance = rows[at].at("tolerance_ns").int()
+    expect tolerance == staged_error(bench, source) + staged_error(bench, other.source)
+
+    // A reading's noise is up to half of its source's accuracy.
+    expect (offset - staged_offset(bench, source) + staged_offset(bench, other.source)).abs()
+      <= (source.accuracy + other.source.accuracy) / 2
+
+    // What their errors can't explain is the gap between them, less a nanosecond of rounding.
+    expect 0 <= gap(time, other.time) - (offset.abs() - tolerance) <= 1
+  }
+}
+
+fn gap(a: Span, b: Span) -> Int { max(a.low - b.high, b.low - a.high) }
+
+// What README.md says that a source's faults do to its readings.
+fn staged_offset(bench: Bench, source: Source) -> Int {
+  faults = bench.references.faults_of(source)
+  faults.skew - faults.delay.ceil_div(2)
+}
+
+fn staged_error(bench: Bench, source: Source) -> Int {
+  source.accuracy + bench.references.faults_of(source).delay.ceil_div(2)
 }
 
 // No reference answers, or most of those that do are right.
@@ -73,6 +159,10 @@ type Watcher { last: Seen? = none, was_misled: Bool = false }
 
 // `had_no_reference` covers the whole time since the last call.
 fn Watcher.check(edit self, edit bench: Bench, had_no_reference: Bool) {
+  selector = bench.appliance.selector
+  expect (selector.selected is not none) == has_reference(bench)
+  if selector.selected is some(reading) { expect is_in_a_majority(reading, selector.readings) }
+
   stamp = bench.stamp() else return
   if not @was_misled { expect (stamp.time - bench.now).abs() <= stamp.error_bound }
   if @last is some(last) and last.boot == bench.boot {
@@ -87,18 +177,29 @@ fn Watcher.check(edit self, edit bench: Bench, had_no_reference: Bool) {
   @last = Seen { stamp, true_time: bench.now, boot: bench.boot }
 }
 
-fn is_silent(bench: Bench) -> Bool { bench.appliance.selector.readings.is_empty() }
+// Whether the clock has no reference now, or at any tick of this step. Noise can break a close tie
+// for just a second.
+fn stays_without_reference(bench: Bench, step: Step) -> Bool {
+  var ahead = copy bench
+  end = bench.now + if step is :wait(pause) { pause.ns } else { 0 }
+  while not has_reference(ahead) {
+    if ahead.now == end { return true }
+    ahead.advance(min(end - ahead.now, 900 * millisecond))
+  }
+
+  false
+}
 
 fn check_rules(steps: [Step]) {
   var bench = Bench(1_800_000_000 * second), watcher = Watcher {}
   for step in steps {
-    was_silent = is_silent(bench)
+    had_no_reference = stays_without_reference(bench, step)
     take_step(edit bench, step)
 
     // The clock steers only as time passes, so a fault that's mended at once can't mislead it.
     if step is :restart { watcher.was_misled = false }
     if step is :wait(_) and not is_majority_right(bench) { watcher.was_misled = true }
-    watcher.check(edit bench, had_no_reference: was_silent and is_silent(bench))
+    watcher.check(edit bench, had_no_reference)
   }
 }
 
@@ -112,10 +213,11 @@ test "the rules hold in a long holdover, from any temperature to any other" (
   learned_at: Temperature,
   held_at: Temperature,
   minutes_learning: u8,
+  is_tie: Bool,
 ) {
   var steps: List<Step> = [:set_room(learned_at)]
   steps.grow_by(minutes_learning % 16, :wait(:window))
-  steps.extend([:remove_all, :set_room(held_at)])
+  steps.extend([if is_tie { :split(:medium) } else { :remove_all }, :set_room(held_at)])
   steps.grow_by(30, :wait(:window))
   check_rules(steps)
 }
@@ -127,12 +229,7 @@ test "a few minutes of healthy references undo any wrong lesson" (steps: List<(S
     bench.advance(pause.ns)
   }
 
-  for source in Source.all {
-    bench.stage(source, :skew(0))
-    bench.stage(source, :delay(0))
-    bench.stage(source, :reconnect)
-  }
-
+  mend_all(edit bench)
   bench.advance(180 * second)
   take_step(edit bench, :remove_all)
   bench.advance(3_600 * second)
