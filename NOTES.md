@@ -25,8 +25,8 @@
 - Two readings contradict each other when their error ranges don't overlap, so a skew that's
   smaller than the other references' errors goes unnoticed.
 - A reference's own vote counts toward the majority that confirms it.
-- The error bound comes from all that a majority allows, and not from the selected source alone.
-  With five healthy references it's about 450 ns.
+- The error bound covers every time that no majority rules out, and not just what the selected
+  source allows. With five healthy references it's about 450 ns. With two, it's the vaguer one's.
 - A fault or an order changes the selected source at once. The steering and the error bound follow
   at the oscillator's next second.
 - Until it has measured its drift for a minute, the clock assumes up to 10 parts per million. It

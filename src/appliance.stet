@@ -3,7 +3,7 @@
 import ./selector { Refusal, Selector, is_right_answer }
 import ./servo { Fix, Servo, Stamp, is_counted_as }
 import ./units { Fraction, Temperature }
-import ./vote { Reading, Source, majority_agrees, majority_allows }
+import ./vote { Reading, Source, majority_agrees, spans_what_half_allow }
 
 pub type Appliance {
   pub readonly selector: Selector = Selector(),
@@ -26,11 +26,9 @@ pub fn Appliance.new() -> Appliance { Appliance {} }
 pub fn Appliance.tick(edit self, take readings: List<Reading>, temperature: Temperature) {
   claim @selector.readings == old readings
 
-  // Whichever minority is wrong, the error bound allows for the true time.
-  claim every instant: Int {
-    if majority_allows(old readings, instant) {
-      @servo is some(servo) and servo.truth.low <= instant <= servo.truth.high
-    }
+  // Unless most of the readings are wrong, the error bound allows for the true time.
+  claim if majority_agrees(old readings) {
+    @servo is some(servo) and spans_what_half_allow(servo.truth, old readings)
   }
 
   @selector.hear(readings)

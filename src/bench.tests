@@ -73,6 +73,16 @@ test "a skewed minority doesn't move the clock" {
   expect bench.error().abs() < 400
 }
 
+test "the bound holds when just half of the references are wrong" {
+  var bench = Bench(noon)
+  for source in [Source.galileo, :ptp, :irig] { bench.stage(source, :remove) }
+
+  // That's too little for ntp to contradict it.
+  bench.stage(:gps, :skew(20 * microsecond))
+  bench.advance(200 * second)
+  expect 19 * microsecond < bench.error() <= bench.read().error_bound < 100 * microsecond
+}
+
 test "when every reference moves, the clock follows gradually, and admits the gap meanwhile" {
   var bench = Bench(noon)
   direction = each(1, -1)

@@ -144,12 +144,11 @@ fn staged_error(bench: Bench, source: Source) -> Int {
   source.accuracy + bench.references.faults_of(source).delay.ceil_div(2)
 }
 
-// No reference answers, or most of those that do are right.
-fn is_majority_right(bench: Bench) -> Bool {
+fn is_majority_wrong(bench: Bench) -> Bool {
   answering = Source.all
     .map(source => bench.references.faults_of(source))
     .filter(faults => not faults.is_removed and faults.delay < second)
-  answering.is_empty() or 2 * answering.count(faults => faults.skew == 0) > answering.size
+  2 * answering.count(faults => faults.skew != 0) > answering.size
 }
 
 data Seen { stamp: Stamp, true_time: Int, boot: Int }
@@ -198,7 +197,7 @@ fn check_rules(steps: [Step]) {
 
     // The clock steers only as time passes, so a fault that's mended at once can't mislead it.
     if step is :restart { watcher.was_misled = false }
-    if step is :wait(_) and not is_majority_right(bench) { watcher.was_misled = true }
+    if step is :wait(_) and is_majority_wrong(bench) { watcher.was_misled = true }
     watcher.check(edit bench, had_no_reference)
   }
 }

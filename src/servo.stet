@@ -15,7 +15,7 @@ const rounding_error = 3
 // What a poll that found a majority says about the instant at which it was taken.
 pub data Fix {
   target: Int,   // the time according to the selected source
-  agreed: Span,  // every time that a majority allows
+  agreed: Span,  // every time that no majority rules out
 }
 
 pub data Stamp { time: Int, error_bound: Int }

@@ -41,6 +41,17 @@ pub spec fn majority_contradicts(readings: [Reading], time: Span) -> Bool {
   2 * readings.count(each => each.time.high < time.low or each.time.low > time.high) > readings.size
 }
 
+pub spec fn half_allow(readings: [Reading], instant: Int) -> Bool {
+  readings.size > 0 and 2 * allowing(readings, instant) >= readings.size
+}
+
+// It runs from the first instant that at least half of the readings allow to the last.
+pub spec fn spans_what_half_allow(span: Span, readings: [Reading]) -> Bool {
+  half_allow(readings, span.low) and half_allow(readings, span.high) and every instant: Int {
+    if half_allow(readings, instant) { span.low <= instant <= span.high }
+  }
+}
+
 pub fn verdict(readings: [Reading], time: Span) -> Verdict {
   claim (result is :contradicted) == majority_contradicts(readings, time)
   claim (result is :confirmed) == majority_confirms(readings, time)
@@ -83,17 +94,15 @@ pub fn support(readings: [Reading], time: Span) -> Int {
   most
 }
 
-// Covers every instant that a majority allows, so it holds the true time whichever minority is
-// wrong. Returns none if no majority agrees.
+// Covers every instant that no majority rules out, so it holds the true time unless most readings
+// are wrong. What a majority allows wouldn't do: of two readings that overlap, the narrow one may
+// be the wrong one. Returns none if no majority agrees.
 pub fn agreed_time(readings: [Reading]) -> Span? {
-  claim every instant: Int {
-    if majority_allows(readings, instant) {
-      result is some(agreed) and agreed.low <= instant <= agreed.high
-    }
-  }
+  claim (result is not none) == majority_agrees(readings)
+  claim if result is some(agreed) { spans_what_half_allow(agreed, readings) }
 
-  claim if result is some(agreed) {
-    majority_allows(readings, agreed.low) and majority_allows(readings, agreed.high)
+  if not readings.any(reading => is_majority(support(readings, reading.time), readings)) {
+    return none
   }
 
   var agreed: Span? = none
@@ -104,8 +113,8 @@ pub fn agreed_time(readings: [Reading]) -> Span? {
     }
 
     Span { low, high } = reading.time
-    if is_majority(backing(readings, low), readings) { agreed = stretched(agreed, low) }
-    if is_majority(backing(readings, high), readings) { agreed = stretched(agreed, high) }
+    if not is_ruled_out(readings, low) { agreed = stretched(agreed, low) }
+    if not is_ruled_out(readings, high) { agreed = stretched(agreed, high) }
   }
 
   prove every instant: Int { covers_if_allowed(agreed, readings, instant) } by {
@@ -113,6 +122,10 @@ pub fn agreed_time(readings: [Reading]) -> Span? {
   }
 
   agreed
+}
+
+fn is_ruled_out(readings: [Reading], instant: Int) -> Bool {
+  is_majority(readings.size - backing(readings, instant), readings)
 }
 
 fn stretched(span: Span?, instant: Int) -> Span {
@@ -130,7 +143,7 @@ fn is_majority(count: Int, readings: [Reading]) -> Bool { count > readings.size 
 // The rest of this file proves that it's enough to try the readings' ends.
 
 spec fn covers_if_allowed(agreed: Span?, readings: [Reading], instant: Int) -> Bool {
-  if majority_allows(readings, instant) {
+  if half_allow(readings, instant) {
     agreed is some(span) and span.low <= instant <= span.high
   } else {
     true
@@ -170,15 +183,15 @@ proof fn no_fewer_at_first_end(readings: [Reading], instant: Int, ceiling: Int) 
 }
 
 proof fn lies_between_allowed_ends(readings: [Reading], instant: Int) {
-  claim if majority_allows(readings, instant) {
+  claim if half_allow(readings, instant) {
     any each in readings {
-      each.time.low <= instant and majority_allows(readings, each.time.low)
+      each.time.low <= instant and half_allow(readings, each.time.low)
     }
   }
 
-  claim if majority_allows(readings, instant) {
+  claim if half_allow(readings, instant) {
     any each in readings {
-      each.time.high >= instant and majority_allows(readings, each.time.high)
+      each.time.high >= instant and half_allow(readings, each.time.high)
     }
   }
 

@@ -26,6 +26,10 @@ test "if a vague reading makes a majority with either side, the agreed time cove
   expect agreed_time(readings_of([(0, 10), (90, 100), (0, 100)])) == Span { low: 0, high: 100 }
 }
 
+test "of two readings that overlap, either may be the right one" {
+  expect agreed_time(readings_of([(70, 80), (0, 100)])) == Span { low: 0, high: 100 }
+}
+
 type Small = Int where 0 <= it <= 6
 
 test "the vote agrees with trying every instant" (drawn: List<(Small, Small)>) {
@@ -35,7 +39,13 @@ test "the vote agrees with trying every instant" (drawn: List<(Small, Small)>) {
   allowed = List.filled_by(13, at => at).filter(at => 2 * counts[at] > spans.size)
 
   agreed = agreed_time(readings)
-  expect agreed?.low == allowed.min() and agreed?.high == allowed.max()
+  possible = List.filled_by(13, at => at).filter(at => 2 * counts[at] >= spans.size)
+  if allowed.is_empty() {
+    expect agreed is none
+  } else {
+    expect agreed?.low == possible.min() and agreed?.high == possible.max()
+  }
+
   for (low, high) in spans {
     expect support(readings, Span { low, high }) == counts[low..high + 1].max()
     expect (verdict(readings, Span { low, high }) is :confirmed)
