@@ -31,6 +31,10 @@
   at the oscillator's next second.
 - Until it has measured its drift for a minute, the clock assumes up to 10 parts per million. It
   goes back to that whenever the majority's time jumps.
+- The bound allows for whatever drift healthy references last measured, so after a minute on ntp
+  alone it grows by about 1.7 µs a second in holdover. The steering keeps an earlier, sharper
+  measurement until that's contradicted. So does the bound, if delays make the references vaguer
+  than ntp.
 - In holdover the clock keeps cancelling its learned drift, but stops any correction in progress.
 - A restart forgets the order and the learned drift. Staged faults and the temperature stay.
 - Nothing is saved. The true time starts from the machine's date, and ignores later changes to it.

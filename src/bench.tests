@@ -44,6 +44,17 @@ test "an hour of holdover costs little, unless the room warms up" {
   expect 4 * millisecond < -warmed.error() <= warmed.read().error_bound < 6 * millisecond
 }
 
+test "a spell on ntp alone doesn't spoil the holdover that follows" {
+  var bench = Bench(noon)
+  bench.advance(120 * second)
+  bench.stage_all(:remove)
+  bench.stage(:ntp, :reconnect)
+  bench.advance(300 * second)
+  bench.stage(:ntp, :remove)
+  bench.advance(3_600 * second)
+  expect bench.error().abs() < 50 * microsecond
+}
+
 test "a jump in every reference isn't mistaken for drift" {
   var bench = Bench(noon)
   bench.advance(150 * second)

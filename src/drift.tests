@@ -41,6 +41,14 @@ test "vague references don't erase what was learned, unless they contradict it" 
   expect trial.learner.drift_at(room) == Span.around(5_000, 2_004)
 }
 
+test "references as vague as ntp widen the drift's range, but don't move the best guess" {
+  var trial = Trial {}
+  trial.run(60, drift: 500, error: 300)
+  trial.run(180, drift: 600, error: 50_000)
+  expect trial.learner.drift_at(room) == Span.around(600, 1_671)
+  expect trial.learner.best_guess(room) == 500
+}
+
 test "a good measurement replaces a narrower one" {
   var trial = Trial {}
   trial.run(60, drift: 500, error: 0)

@@ -230,7 +230,74 @@ test "a few minutes of healthy references undo any wrong lesson" (steps: List<(S
 
   mend_all(edit bench)
   bench.advance(180 * second)
+  check_has_recovered(bench)
+}
+
+// Polls through two more windows, and through an hour of holdover that begins at once.
+fn check_has_recovered(bench: Bench) {
+  check_each_wait(bench, :blink, times: 400)
+  var alone = copy bench
+  take_step(edit alone, :remove_all)
+  check_each_wait(alone, :window, times: 60)
+}
+
+fn check_each_wait(take bench: Bench, pause: Pause, times: Int) {
+  var watcher = Watcher {}
+  for _ in 0..=times {
+    watcher.check(edit bench, had_no_reference: not has_reference(bench))
+    expect bench.appliance.servo?.drift.has(bench.oscillator.drift()) == true
+    bench.advance(pause.ns)
+  }
+}
+
+// In nanoseconds a second. The clock takes a jump for what it is, but learns a creep as its drift.
+type Creep = Int where -700 <= it <= 700
+
+fn misled_by(creep: Creep, seconds: Int) -> Bench {
+  var bench = Bench(1_800_000_000 * second)
+  for left in reverse 0..seconds {
+    for source in Source.all { bench.stage(source, :skew(Skew(left * creep))) }
+    bench.advance(second)
+  }
+
+  bench
+}
+
+test "the clock unlearns a wrong drift while the temperature swings" {
+  var bench = misled_by(100, seconds: 120)
+  expect bench.appliance.servo?.drift.has(bench.oscillator.drift()) == false
+  for _ in 0..3 {
+    bench.set_room(700)
+    bench.advance(30 * second)
+    bench.set_room(250)
+    bench.advance(30 * second)
+  }
+
+  check_has_recovered(bench)
+}
+
+test "any one healthy reference undoes a wrong drift" {
+  var bench = misled_by(100, seconds: 120)
   take_step(edit bench, :remove_all)
-  bench.advance(3_600 * second)
-  expect bench.stamp() is some(stamp) and (stamp.time - bench.now).abs() <= stamp.error_bound
+  bench.stage(each(Source.all), :reconnect)
+  bench.advance(180 * second)
+  check_has_recovered(bench)
+}
+
+test "any healthy references undo any creep, whatever the room does" (
+  creep: Creep,
+  seconds: u8,
+  kept: Source,
+  removed: List<Source>,
+  rooms: [Temperature; 6],
+) {
+  var bench = misled_by(creep, seconds: 60 + Int(seconds))
+  for source in removed { bench.stage(source, :remove) }
+  bench.stage(kept, :reconnect)
+  for room in rooms {
+    bench.set_room(room)
+    bench.advance(30 * second)
+  }
+
+  check_has_recovered(bench)
 }

@@ -70,7 +70,7 @@ pub fn Servo.tick(edit self, fix: Fix?, temperature: Temperature) {
   }
 
   @drift = @learner.drift_at(temperature)
-  @dial.tick(Trim(correction - @drift.middle()))
+  @dial.tick(Trim(correction - @learner.best_guess(temperature)))
 }
 
 pub fn Servo.stamp(edit self, fraction: Fraction) -> Stamp {

@@ -29,7 +29,9 @@ pub fn Span.widened(self, margin: Int) -> Span {
   Span { low: @low - margin, high: @high + margin }
 }
 
-pub fn Span.middle(self) -> Int { @low + (@high - @low) / 2 }
+pub fn Span.width(self) -> Int { @high - @low }
+
+pub fn Span.middle(self) -> Int { @low + @width() / 2 }
 
 // How far the quantity may be from the middle.
 pub fn Span.error(self) -> Int { @furthest_from(@middle()) }
