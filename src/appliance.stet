@@ -8,6 +8,9 @@ import ./vote { Reading, Source, majority_agrees, spans_what_half_allow }
 pub type Appliance {
   pub readonly selector: Selector = Selector(),
   pub readonly servo: Servo? = none,  // none while the clock is out of service
+
+  // The ticks at which it had a reference. While this stands still, the clock is on its own.
+  pub readonly fixes: ProofOnly<Tally> = proof_only(Tally { count: 0 }),
 }
   // Nothing makes the clock forget its latest timestamp or, while it has no reference, the bound
   // that it stated. `stamp` promises to exceed the first and to reach the second.
@@ -19,12 +22,35 @@ pub type Appliance {
     }
   }
 
+  claim every method { @carries_on_from(old self) }
+  claim every method except [tick] { @fixes == old @fixes }
+
+pub spec data Tally { count: Int }
+
+// The same rule, over any number of calls.
+pub spec fn Appliance.carries_on_from(self, earlier: Appliance) -> Bool {
+  if @fixes.count < earlier.fixes.count { return false }
+  before = earlier.servo else return true
+  @servo is some(after)
+    and after.dial.latest >= before.dial.latest
+    and (@fixes.count > earlier.fixes.count or after.stated_bound >= before.stated_bound)
+}
+
+// `stamp` is the last that the clock has given, and it was given since `earlier`.
+pub spec fn Appliance.has_given(self, stamp: Stamp, earlier: Appliance) -> Bool {
+  @servo is some(after)
+    and after.dial.latest == stamp.time
+    and after.stated_bound == stamp.error_bound
+    and if earlier.servo is some(before) { stamp.time > before.dial.latest } else { true }
+}
+
 pub fn Appliance.new() -> Appliance { Appliance {} }
 
 // Begins the oscillator's next second, with a poll that was taken at that instant. The first poll
 // to find a majority puts the clock in service.
 pub fn Appliance.tick(edit self, take readings: List<Reading>, temperature: Temperature) {
   claim @selector.readings == old readings
+  claim @fixes.count == old @fixes.count + Int(majority_agrees(old readings))
 
   // Unless most of the readings are wrong, the error bound allows for the true time.
   claim if majority_agrees(old readings) {
@@ -33,6 +59,7 @@ pub fn Appliance.tick(edit self, take readings: List<Reading>, temperature: Temp
 
   @selector.hear(readings)
   fix = @fix()
+  if fix is not none { @fixes = proof_only(Tally { count: @fixes.count + 1 }) }
   if edit @servo is some(servo) {
     servo.tick(fix, temperature)
   } else if fix is some(first) {
@@ -62,13 +89,7 @@ pub fn Appliance.cancel_order(edit self) { @selector.cancel_order() }
 
 pub fn Appliance.stamp(edit self, fraction: Fraction) -> Stamp? {
   claim (result is none) == (old @servo is none)
-  claim if old @servo is some(before) and result is some(stamp) {
-    stamp.time > before.dial.latest and stamp.error_bound >= before.stated_bound
-  }
-
-  claim if @servo is some(after) and result is some(stamp) {
-    after.dial.latest == stamp.time and after.stated_bound == stamp.error_bound
-  }
+  claim if result is some(stamp) { @has_given(stamp, old self) }
 
   // If the servo's `truth` and `drift` are right, the true time is within the bound.
   claim if old @servo is some(before) and result is some(stamp) {

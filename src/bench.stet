@@ -3,7 +3,7 @@ import random
 import ./appliance { Appliance }
 import ./oscillator { Oscillator }
 import ./references { Fault, References }
-import ./selector { Refusal }
+import ./selector { Refusal, is_right_answer }
 import ./servo { Stamp }
 import ./units { Fraction, Temperature, second }
 import ./vote { Source }
@@ -19,6 +19,38 @@ pub type Bench {
   noise: random.Rng = random.new(1),
   pub readonly appliance: Appliance = Appliance(),
   pub readonly boot: Int = 1,  // how many times the appliance has started
+}
+  // Only a restart replaces the appliance.
+  claim every method except [restart] { @carries_on_from(old self) }
+
+pub spec fn Bench.carries_on_from(self, earlier: Bench) -> Bool {
+  @boot == earlier.boot and @appliance.carries_on_from(earlier.appliance)
+}
+
+// Every change leaves the bench this way, and so by `runs_join` does any run of changes.
+pub spec fn Bench.comes_after(self, earlier: Bench) -> Bool {
+  @boot > earlier.boot or @carries_on_from(earlier)
+}
+
+pub proof fn runs_join(first: Bench, middle: Bench, last: Bench) {
+  require middle.comes_after(first), last.comes_after(middle)
+  claim last.comes_after(first)
+}
+
+// The spec's first two rules, for any two timestamps of one boot. Each was given by a change, from
+// `a` to `b` and from `c` to `d`, and anything may have happened between those.
+pub proof fn timestamps_keep_the_rules(
+  first: Stamp,
+  later: Stamp,
+  a: Bench,
+  b: Bench,
+  c: Bench,
+  d: Bench,
+) {
+  require b.appliance.has_given(first, a.appliance), d.appliance.has_given(later, c.appliance)
+  require c.comes_after(b), d.comes_after(c), d.boot == b.boot
+  claim later.time > first.time
+  claim if d.appliance.fixes == b.appliance.fixes { later.error_bound >= first.error_bound }
 }
 
 pub fn Bench.new(now: Int) -> Bench {
@@ -61,16 +93,29 @@ pub fn Bench.stage(edit self, source: Source, fault: Fault) {
 // The appliance forgets everything, and is out of service until a tick finds a majority. That's the
 // way to set a clock that's too far off to correct gradually.
 pub fn Bench.restart(edit self) {
+  claim @boot == old @boot + 1
+  claim @appliance.servo is none and @appliance.selector.ordered is none
+
   @appliance = Appliance()
   @boot += 1
   @poll_now()
 }
 
-pub fn Bench.follow(edit self, source: Source) -> Refusal? { @appliance.follow(source) }
+pub fn Bench.follow(edit self, source: Source) -> Refusal? {
+  claim is_right_answer(result, old @appliance.selector.readings, source)
+  claim if result is none { @appliance.obeys(source) } else { identical(self, old self) }
+
+  @appliance.follow(source)
+}
 
 pub fn Bench.cancel_order(edit self) { @appliance.cancel_order() }
 
-pub fn Bench.stamp(edit self) -> Stamp? { @appliance.stamp(@fraction()) }
+pub fn Bench.stamp(edit self) -> Stamp? {
+  claim (result is none) == (old @appliance.servo is none)
+  claim if result is some(stamp) { @appliance.has_given(stamp, old @appliance) }
+
+  @appliance.stamp(@fraction())
+}
 
 // How far the clock really is ahead of the true time.
 pub fn Bench.true_error(self) -> Int? { (try @appliance.servo).dial.shown(@fraction()) - @now }
