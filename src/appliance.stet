@@ -1,5 +1,7 @@
 // The clock appliance. It knows only what a real one would: its oscillator's count and
 // temperature, and what its references say.
+import ./drift { makes_progress }
+import ./oscillator { is_one_second }
 import ./selector { Refusal, Selector, is_right_answer }
 import ./servo { Fix, Servo, Stamp, is_counted_as }
 import ./units { Fraction, Temperature }
@@ -44,6 +46,11 @@ pub spec fn Appliance.has_given(self, stamp: Stamp, earlier: Appliance) -> Bool 
     and if earlier.servo is some(before) { stamp.time > before.dial.latest } else { true }
 }
 
+// A clock that hasn't been set has nothing to unlearn.
+pub spec fn Appliance.ticks_to_recover(self, began: Int, temperature: Temperature) -> Int {
+  if @servo is some(servo) { servo.ticks_to_recover(began, temperature) } else { 0 }
+}
+
 pub fn Appliance.new() -> Appliance { Appliance {} }
 
 // Begins the oscillator's next second, with a poll that was taken at that instant. The first poll
@@ -55,6 +62,21 @@ pub fn Appliance.tick(edit self, take readings: List<Reading>, temperature: Temp
   // Unless most of the readings are wrong, the error bound allows for the true time.
   claim if majority_agrees(old readings) {
     @servo is some(servo) and spans_what_half_allow(servo.truth, old readings)
+  }
+
+  claim every began: Int {
+    every ended: Int {
+      every was: Temperature {
+        if is_one_second(began, ended, was) {
+          makes_progress(
+            vote.agreed_time(old readings),
+            ended,
+            (old self).ticks_to_recover(began, was),
+            @ticks_to_recover(ended, temperature),
+          )
+        }
+      }
+    }
   }
 
   @selector.hear(readings)

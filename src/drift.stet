@@ -1,6 +1,7 @@
 // Learns the oscillator's drift, by comparing the seconds that it counts with the references' time.
 // It learns a span for the error bound, and a best guess for the steering.
 import ./datasheet
+import ./oscillator { is_one_second, least_drift, most_drift }
 import ./span { Span }
 import ./units { Temperature, second }
 import ./vote { Source }
@@ -11,12 +12,12 @@ const window_seconds = 60
 const max_good_error = 50
 
 // Healthy references never agree on a time that's vaguer than ntp's reading.
-pub const max_healthy_width: Int = 2 * Source.ntp.accuracy
+const max_healthy_width: Int = 2 * Source.ntp.accuracy
 
 const rated_drift: Span = Span.around(0, datasheet.max_drift)
 
 // A measurement in progress.
-type Window { began: Span, seconds: Int = 0, temperatures: Span }
+type Window { began: Span, seconds: Size = 0, temperatures: Span }
 
 // The average drift over a window, and the temperatures that the crystal had during it.
 type Measurement { drift: Span, temperatures: Span }
@@ -28,12 +29,15 @@ pub type Learner {
 }
 
 pub fn Learner.new(now: Span, temperature: Temperature) -> Learner {
+  claim every truth in now.low..=now.high { result.ticks_to_recover(truth, temperature) == 0 }
+
   Learner { window: Window(now, temperature) }
 }
 
 // The nanoseconds that the oscillator gains in a second at this temperature.
 pub fn Learner.drift_at(self, temperature: Temperature) -> Span {
   claim -datasheet.max_drift <= result.low and result.high <= datasheet.max_drift
+  claim if is_right(@trusted) { holds_real_drift(result, temperature) }
 
   drift_from(@trusted, temperature)
 }
@@ -46,6 +50,21 @@ pub fn Learner.best_guess(self, temperature: Temperature) -> Int {
 
 // Counts a second. `agreed` is the time at its end, if a majority of references gave one.
 pub fn Learner.tick(edit self, agreed: Span?, temperature: Temperature) {
+  claim every began: Int {
+    every ended: Int {
+      every was: Temperature {
+        if is_one_second(began, ended, was) {
+          makes_progress(
+            agreed,
+            ended,
+            (old self).ticks_to_recover(began, was),
+            @ticks_to_recover(ended, temperature),
+          )
+        }
+      }
+    }
+  }
+
   @window.seconds += 1
   @window.temperatures = @window.temperatures.including(temperature)
   now = agreed else return
@@ -98,4 +117,48 @@ fn Window.new(began: Span, temperature: Temperature) -> Window {
 fn Measurement.drift_at(self, temperature: Temperature) -> Span {
   thermal = datasheet.max_drift_per_tenth * @temperatures.furthest_from(temperature)
   @drift.widened(thermal + datasheet.max_wander)
+}
+
+// The rest of this file says when what has been learned is right. `now` is the true time of the
+// latest tick.
+
+// The most ticks of healthy references that it takes until all that it knows is right. A window
+// that began wrong or vague has to end before a good one can begin.
+pub spec fn Learner.ticks_to_recover(self, now: Int, temperature: Temperature) -> Int {
+  claim 0 <= result <= 120
+
+  rest_of_window = max(1, window_seconds - @window.seconds)
+  if @window.is_right(now, temperature) {
+    if is_right(@trusted) { return 0 }
+    if is_narrow(@window.began) { return rest_of_window }
+  }
+
+  rest_of_window + window_seconds
+}
+
+// What a tick does to that count. Only a wrong time can raise it from 0, and a healthy one lowers
+// it.
+pub spec fn makes_progress(agreed: Span?, now: Int, before: Int, after: Int) -> Bool {
+  span = agreed else return before > 0 or after == 0
+  if not (span.low <= now <= span.high) { return true }
+  if before == 0 { after == 0 } else { after < before or not is_narrow(span) }
+}
+
+pub spec fn is_narrow(time: Span) -> Bool { time.high - time.low <= max_healthy_width }
+
+pub spec fn holds_real_drift(drift: Span, temperature: Temperature) -> Bool {
+  drift.low <= least_drift(temperature) and most_drift(temperature) <= drift.high
+}
+
+// It began at a time from which the oscillator could have counted its seconds.
+spec fn Window.is_right(self, now: Int, temperature: Temperature) -> Bool {
+  @temperatures.low <= temperature <= @temperatures.high
+    and @began.low + @seconds * (second - most_drift(@temperatures.low)) <= now
+    and now <= @began.high + @seconds * (second - least_drift(@temperatures.high))
+}
+
+// It allows a drift that the oscillator could have averaged at those temperatures.
+spec fn is_right(measured: Measurement?) -> Bool {
+  Measurement { drift, temperatures } = measured else return true
+  drift.low <= most_drift(temperatures.low) and least_drift(temperatures.high) <= drift.high
 }

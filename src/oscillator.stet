@@ -21,6 +21,7 @@ pub fn Oscillator.new() -> Oscillator { Oscillator {} }
 // How many nanoseconds it gains in its current second.
 pub fn Oscillator.drift(self) -> Int {
   claim result.abs() <= datasheet.max_drift
+  claim least_drift(@temperature) <= result <= most_drift(@temperature)
 
   usual_drift + drift_per_tenth * (@temperature - usual_temperature) + @wander
 }
@@ -38,4 +39,16 @@ pub fn Oscillator.tick(edit self, edit noise: random.Rng) {
 pub proof fn drift_changes_as_the_datasheet_allows(a: Oscillator, b: Oscillator) {
   claim (a.drift() - b.drift()).abs()
     <= datasheet.max_drift_per_tenth * (a.temperature - b.temperature).abs() + datasheet.max_wander
+}
+
+// What the real drift may be at a temperature. The clock's claims use these, but its code can't.
+pub spec fn least_drift(temperature: Int) -> Int { most_drift(temperature) - 4 }
+
+pub spec fn most_drift(temperature: Int) -> Int {
+  usual_drift + drift_per_tenth * (temperature - usual_temperature) + 2
+}
+
+// Whether one of its seconds at this temperature may run between these true times.
+pub spec fn is_one_second(began: Int, ended: Int, temperature: Temperature) -> Bool {
+  least_drift(temperature) <= second - (ended - began) <= most_drift(temperature)
 }

@@ -1,7 +1,8 @@
 // Steers the dial toward the selected reference, and works out how wrong it may be.
 import ./datasheet
 import ./dial { Dial, Trim }
-import ./drift { Learner }
+import ./drift { Learner, holds_real_drift, makes_progress }
+import ./oscillator { is_one_second }
 import ./span { Span }
 import ./units { Fraction, Temperature, microsecond, second }
 
@@ -35,6 +36,10 @@ pub type Servo {
 
 // Sets the clock. This is the only time that it isn't corrected gradually.
 pub fn Servo.new(fix: Fix, temperature: Temperature) -> Servo {
+  claim every now in fix.agreed.low..=fix.agreed.high {
+    result.ticks_to_recover(now, temperature) == 0
+  }
+
   learner = Learner(fix.agreed, temperature)
   Servo { dial: Dial(fix.target), truth: fix.agreed, drift: learner.drift_at(temperature), learner }
 }
@@ -49,6 +54,21 @@ pub fn Servo.tick(edit self, fix: Fix?, temperature: Temperature) {
   claim every began in (old @truth.low)..=(old @truth.high) {
     every drift in (old @drift.low)..=(old @drift.high) {
       if fix is none { @truth.low <= began + second - drift <= @truth.high }
+    }
+  }
+
+  claim every began: Int {
+    every ended: Int {
+      every was: Temperature {
+        if is_one_second(began, ended, was) {
+          makes_progress(
+            fix?.agreed,
+            ended,
+            (old self).ticks_to_recover(began, was),
+            @ticks_to_recover(ended, temperature),
+          )
+        }
+      }
     }
   }
 
@@ -105,6 +125,13 @@ fn Servo.worst_error(self) -> Int {
 
 fn Servo.truth_at_end(self) -> Span {
   Span { low: @truth.low + second - @drift.high, high: @truth.high + second - @drift.low }
+}
+
+// The most ticks of healthy references that it takes until `truth` and `drift` are right, and stay
+// so. `began` is the true time of the latest tick.
+pub spec fn Servo.ticks_to_recover(self, began: Int, temperature: Temperature) -> Int {
+  is_right = @truth.low <= began <= @truth.high and holds_real_drift(@drift, temperature)
+  max(@learner.ticks_to_recover(began, temperature), if is_right { 0 } else { 1 })
 }
 
 // Whether an oscillator with this drift has counted `fraction` after `elapsed` true nanoseconds.
