@@ -20,7 +20,7 @@ pub type Verdict =
   | unconfirmed   // There's no majority either way.
 
 // The claims' own words for the vote, which share no code with it.
-spec fn allowing(readings: [Reading], instant: Int) -> Int {
+pub spec fn allowing(readings: [Reading], instant: Int) -> Int {
   readings.count(each => each.time.low <= instant <= each.time.high)
 }
 
