@@ -1,6 +1,7 @@
 // The test bench: the clock, and the simulated world around it. Only the bench knows the true time.
 import random
 import ./appliance { Appliance }
+import ./datasheet
 import ./oscillator { Oscillator }
 import ./references { Fault, References }
 import ./selector { Refusal, is_right_answer }
@@ -22,6 +23,9 @@ pub type Bench {
 }
   // Only a restart replaces the appliance.
   claim every method except [restart] { @carries_on_from(old self) }
+
+  claim 0 <= @now - @second_began < @oscillator.second_length()
+  claim every pub method { @recovers_from(old self) }
 
 pub spec fn Bench.carries_on_from(self, earlier: Bench) -> Bool {
   @boot == earlier.boot and @appliance.carries_on_from(earlier.appliance)
@@ -53,7 +57,33 @@ pub proof fn timestamps_keep_the_rules(
   claim if d.appliance.fixes == b.appliance.fixes { later.error_bound >= first.error_bound }
 }
 
+// How long healthy references may need to make up for wrong ones. Whenever it's 0, `stamp` promises
+// that the true time is within the bound.
+pub spec fn Bench.time_to_recover(self) -> Int {
+  claim 0 <= result <= 180 * second
+
+  ticks = @appliance.ticks_to_recover(@second_began, @oscillator.temperature)
+  max(0, @second_began + ticks * (second + datasheet.max_drift) - @now)
+}
+
+// Once that's 0, it stays so unless time passes while most references are wrong. Until then it
+// counts down while most are healthy.
+pub spec fn Bench.recovers_from(self, earlier: Bench) -> Bool {
+  elapsed = @now - earlier.now
+  needed = earlier.time_to_recover()
+  is_helped = if needed == 0 {
+    not earlier.references.are_most_wrong()
+  } else {
+    earlier.references.are_most_healthy()
+  }
+
+  if is_helped or elapsed == 0 { @time_to_recover() <= max(0, needed - elapsed) } else { true }
+}
+
 pub fn Bench.new(now: Int) -> Bench {
+  claim result.now == now and result.boot == 1 and result.time_to_recover() == 0
+  claim result.appliance.servo is not none
+
   var bench = Bench { now, second_began: now }
   bench.tick_appliance()
   bench
@@ -62,13 +92,17 @@ pub fn Bench.new(now: Int) -> Bench {
 // Lets this many nanoseconds of true time pass.
 pub fn Bench.advance(edit self, elapsed: Int) {
   require elapsed >= 0
+  claim @now == old @now + elapsed and @references == old @references
 
-  @now += elapsed
-  while @now - @second_began >= @oscillator.second_length() {
-    @second_began += @oscillator.second_length()
-    @oscillator.tick(edit @noise)
-    @tick_appliance()
+  end = @now + elapsed
+  while end - @second_began >= @oscillator.second_length() {
+    invariant old @now <= @now <= end and @references == old @references
+    invariant @carries_on_from(old self) and @recovers_from(old self)
+
+    @begin_next_second()
   }
+
+  @now = end
 }
 
 // Other callers wait during a skip, so a longer one takes several requests.
@@ -113,12 +147,24 @@ pub fn Bench.cancel_order(edit self) { @appliance.cancel_order() }
 pub fn Bench.stamp(edit self) -> Stamp? {
   claim (result is none) == (old @appliance.servo is none)
   claim if result is some(stamp) { @appliance.has_given(stamp, old @appliance) }
+  claim if result is some(stamp) and @time_to_recover() == 0 { stamp.covers(@now) }
+  claim @now == old @now
 
   @appliance.stamp(@fraction())
 }
 
 // How far the clock really is ahead of the true time.
 pub fn Bench.true_error(self) -> Int? { (try @appliance.servo).dial.shown(@fraction()) - @now }
+
+fn Bench.begin_next_second(edit self) {
+  claim @now == old @second_began + (old @oscillator).second_length() and @second_began == @now
+  claim @references == old @references and @recovers_from(old self)
+
+  @second_began += @oscillator.second_length()
+  @now = @second_began
+  @oscillator.tick(edit @noise)
+  @tick_appliance()
+}
 
 fn Bench.tick_appliance(edit self) {
   @appliance.tick(@references.poll(@second_began, edit @noise), @oscillator.temperature)
