@@ -1,9 +1,8 @@
 // Reads a request, carries it out on the bench, and writes the reply. Each is one JSON object.
 import json { Json, Writer }
-import time
 import ./bench { Bench, SkipSeconds }
 import ./references { Delay, Skew }
-import ./selector { Dispute, Refusal }
+import ./replies
 import ./vote { Source }
 
 type Command =
@@ -45,18 +44,18 @@ pub fn answer(edit bench: Bench, datagram: [u8]) -> Answer? {
   id = request.at("id").opt_int() catch e { return bad_request(none, e) }
   command = request.root().decode<Command>() catch e { return bad_request(id, e) }
   Answer {
-    reply: run(edit bench, id, command).finish(),
+    reply: run(edit bench, id, command),
     is_once_only: id is not none and command.is_change(),
   }
 }
 
 fn Command.is_change(self) -> Bool { self is not :time | :status }
 
-fn run(edit bench: Bench, id: Int?, command: Command) -> Writer {
+fn run(edit bench: Bench, id: Int?, command: Command) -> Text {
   match command {
     :time => return time_reply(id, edit bench)
     :status => return status_reply(id, bench)
-    :follow(target) => if bench.follow(target.source) is some(why) { return refused_order(id, why) }
+    :follow(target) => return replies.to_order(id, bench.follow(target.source))
     :auto => bench.cancel_order()
     :restart => bench.restart()
     :skew(skew) => bench.stage(skew.source, :skew(skew.ns))
@@ -64,71 +63,39 @@ fn run(edit bench: Bench, id: Int?, command: Command) -> Writer {
     :remove(target) => bench.stage(target.source, :remove)
     :reconnect(target) => bench.stage(target.source, :reconnect)
     :temperature(room) => bench.set_room(room.celsius * 10)
-    :skip(skip) => if not bench.skip(skip.seconds) { return refusal(id, "past_last_date") }
+    :skip(skip) => if not bench.skip(skip.seconds) { return replies.refusal(id, :past_last_date) }
   }
 
-  success(id)
+  replies.success(id)
 }
 
-fn success(id: Int?) -> Writer { json.object().int("id", id).bool("ok", true) }
-
-fn refusal(id: Int?, error: Str) -> Writer {
-  json.object().int("id", id).bool("ok", false).text("error", error)
+fn time_reply(id: Int?, edit bench: Bench) -> Text {
+  stamp = bench.stamp() else return replies.refusal(id, :out_of_service)
+  replies.to_poll(id, stamp, bench)
 }
 
 fn bad_request(id: Int?, problem: json.Error) -> Answer {
-  Answer { reply: refusal(id, "bad_request").text("detail", problem.public_message()).finish() }
+  reply = json.object().int("id", id).bool("ok", false).text("error", "bad_request")
+  Answer { reply: reply.text("detail", problem.public_message()).finish() }
 }
 
-fn refused_order(id: Int?, why: Refusal) -> Writer {
-  match why {
-    :silent => refusal(id, "silent")
-    :contradicted(dispute) => with_disagreement(refusal(id, "contradicted"), dispute)
-    :unconfirmed(dispute) => with_disagreement(refusal(id, "unconfirmed"), dispute)
-  }
-}
-
-// Says how far the ordered source is ahead of each opponent, and how much of that their errors
-// could explain.
-fn with_disagreement(take reply: Writer, dispute: Dispute) -> Writer {
-  ordered = dispute.reading.time
-  rows = dispute.opponents.map(opponent => {
-    json.object()
-      .text("with", opponent.source.name)
-      .int("offset_ns", ordered.middle() - opponent.time.middle())
-      .int("tolerance_ns", ordered.error() + opponent.time.error())
-      .finish_raw()
-  })
-
-  reply.json_list("disagreement", rows)
-}
-
-fn time_reply(id: Int?, edit bench: Bench) -> Writer {
-  stamp = bench.stamp() else return refusal(id, "out_of_service")
-  reply = success(id)
-    .text("time", date_text(stamp.time))
-    .put("time_ns", json.QuotedInt(stamp.time))
-    .int("error_bound_ns", stamp.error_bound)
-  with_mode(reply, bench)
-}
-
-fn with_mode(take reply: Writer, bench: Bench) -> Writer {
-  reply.text("mode", bench.appliance.mode().name)
+fn status_reply(id: Int?, bench: Bench) -> Text {
+  drift = bench.appliance.servo?.drift
+  json.object()
+    .int("id", id)
+    .bool("ok", true)
+    .text("mode", bench.appliance.mode().name)
     .put("source", bench.appliance.selector.selected?.source.name)
     .int("boot", bench.boot)
-}
-
-fn status_reply(id: Int?, bench: Bench) -> Writer {
-  drift = bench.appliance.servo?.drift
-  with_mode(success(id), bench)
     .put("ordered", bench.appliance.selector.ordered?.name)
     .int("drift_ppb", drift?.middle())
     .int("drift_error_ppb", drift?.error())
     .decimal("celsius", bench.oscillator.temperature, 1)
-    .text("true_time", date_text(bench.now))
+    .text("true_time", replies.date_text(bench.now))
     .int("true_error_ns", bench.true_error())
     .int("true_drift_ppb", bench.oscillator.drift())
     .json_list("references", Source.all.map(source => reference_status(bench, source).finish_raw()))
+    .finish()
 }
 
 fn reference_status(bench: Bench, source: Source) -> Writer {
@@ -144,5 +111,3 @@ fn reference_status(bench: Bench, source: Source) -> Writer {
     .int("delay_ns", faults.delay)
     .bool("removed", faults.is_removed)
 }
-
-fn date_text(date: Int) -> Text { time.Timestamp.from_nanos(date).format_fixed(9) }
