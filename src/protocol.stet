@@ -2,7 +2,9 @@
 import json { Json, Writer }
 import ./bench { Bench, SkipSeconds }
 import ./references { Delay, Skew }
-import ./replies
+import ./replies { says_error, says_ok, tells_answer, tells_time }
+import ./selector { Refusal, is_right_answer }
+import ./servo { Stamp }
 import ./vote { Source }
 
 type Command =
@@ -27,29 +29,69 @@ type Celsius = Int where -20 <= it <= 70
 data Room { celsius: Celsius }
 data Skip { seconds: SkipSeconds }
 
-pub data Answer {
-  reply: Text,
-
-  // A copy of the request should get this same reply, and do nothing. That takes an id, since a
-  // caller may well mean to make the same change twice.
-  is_once_only: Bool = false,
-}
+pub type Request = valid(id: Int?, command: Command) | bad(id: Int?, detail: Text)
 
 // Returns none for a datagram that isn't a request. No reply has an "op", so two servers can't be
 // set answering each other forever.
-pub fn answer(edit bench: Bench, datagram: [u8]) -> Answer? {
+pub fn parse(datagram: [u8]) -> Request? {
   request = try json.parse_object(datagram)
   if not request.at("op").has_value() { return none }
 
-  id = request.at("id").opt_int() catch e { return bad_request(none, e) }
-  command = request.root().decode<Command>() catch e { return bad_request(id, e) }
-  Answer {
-    reply: run(edit bench, id, command),
-    is_once_only: id is not none and command.is_change(),
-  }
+  id = request.at("id").opt_int() catch e { return :bad(none, e.public_message()) }
+  command = request.root().decode<Command>() catch e { return :bad(id, e.public_message()) }
+  :valid(id, command)
+}
+
+// Whether a copy of it should get the first reply, and do nothing. That takes an id, since a caller
+// may well mean to make the same change twice.
+pub fn Request.is_once_only(self) -> Bool {
+  claim if self is :valid(_, :time) { not result }
+
+  self is :valid(some(_), command) and command.is_change()
 }
 
 fn Command.is_change(self) -> Bool { self is not :time | :status }
+
+pub spec fn Request.is_restart(self) -> Bool { self is :valid(_, :restart) }
+
+pub fn answer(edit bench: Bench, request: Request) -> Text {
+  claim is_right_reply(result, request, old bench, bench)
+  claim bench.boot == old bench.boot + Int(request.is_restart())
+  claim bench.comes_after(old bench) and bench.recovers_from(old bench)
+
+  match request {
+    :valid(id, command) => run(edit bench, id, command)
+    :bad(id, detail) => bad_request(id, detail)
+  }
+}
+
+// What a poll, an order or a restart has to tell its caller, and do to the bench.
+pub spec fn is_right_reply(reply: [u8], request: Request, before: Bench, after: Bench) -> Bool {
+  match request {
+    :valid(id, :time) => answers_poll(reply, id, before, after)
+    :valid(id, :follow(target)) => answers_order(reply, id, target.source, before, after)
+    :valid(id, :auto) => says_ok(reply, id) and after.appliance.selector.ordered is none
+    :valid(id, :restart) => says_ok(reply, id) and after.boot == before.boot + 1
+    else => true
+  }
+}
+
+spec fn answers_poll(reply: [u8], id: Int?, before: Bench, after: Bench) -> Bool {
+  if before.appliance.servo is none { return says_error(reply, id, :out_of_service) }
+  any stamp: Stamp {
+    tells_time(reply, id, stamp, after)
+      and after.appliance.has_given(stamp, before.appliance)
+      and (stamp.covers(before.now) or before.time_to_recover() > 0)
+  }
+}
+
+spec fn answers_order(reply: [u8], id: Int?, source: Source, before: Bench, after: Bench) -> Bool {
+  any why: Refusal? {
+    tells_answer(reply, id, why)
+      and is_right_answer(why, before.appliance.selector.readings, source)
+      and if why is none { after.appliance.obeys(source) } else { identical(after, before) }
+  }
+}
 
 fn run(edit bench: Bench, id: Int?, command: Command) -> Text {
   match command {
@@ -74,9 +116,13 @@ fn time_reply(id: Int?, edit bench: Bench) -> Text {
   replies.to_poll(id, stamp, bench)
 }
 
-fn bad_request(id: Int?, problem: json.Error) -> Answer {
-  reply = json.object().int("id", id).bool("ok", false).text("error", "bad_request")
-  Answer { reply: reply.text("detail", problem.public_message()).finish() }
+fn bad_request(id: Int?, detail: Str) -> Text {
+  json.object()
+    .int("id", id)
+    .bool("ok", false)
+    .text("error", "bad_request")
+    .text("detail", detail)
+    .finish()
 }
 
 fn status_reply(id: Int?, bench: Bench) -> Text {

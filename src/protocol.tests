@@ -1,6 +1,6 @@
 import ./units { second }
 
-fn reply_to(edit bench: Bench, request: Str) -> Text? { answer(edit bench, request)?.reply }
+fn reply_to(edit bench: Bench, request: Str) -> Text? { answer(edit bench, try parse(request)) }
 
 // Renaming a field would leave every claim true, and break every caller.
 test "each kind of reply is spelled as README.md shows" {

@@ -90,8 +90,8 @@ fn has_reference(bench: Bench) -> Bool {
 }
 
 fn ask(edit bench: Bench, take request: json.Writer) -> json.Doc {
-  answer = protocol.answer(edit bench, request.finish()) else panic("a request gets a reply")
-  json.parse(answer.reply)
+  parsed = protocol.parse(request.finish()) else panic("it has an op")
+  json.parse(protocol.answer(edit bench, parsed))
 }
 
 fn check_order(edit bench: Bench, source: Source) {

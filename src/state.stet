@@ -2,13 +2,18 @@
 // runs on a draft, so a panic fails only that request.
 import shared_state { SharedState, Visitor }
 import ./bench { Bench }
-import ./protocol
+import ./protocol { Request, is_right_reply }
 import ./repeats { Datagram, Repeats }
 import ./units { microsecond }
 
 pub shared port Shared = SharedState<State>
 
 pub type State { bench: Bench, caught_up_at: MonotonicTime, repeats: Repeats = Repeats() }
+  claim every method { @bench.comes_after(old @bench) }
+  claim every method except [answer, respond] { @bench.boot == old @bench.boot }
+
+  // `answer` is two such steps.
+  claim every method except [answer] { @bench.recovers_from(old @bench) }
 
 fn State.visit_tables(edit self, edit visitor: Visitor) { @repeats.visit_tables(edit visitor) }
 
@@ -26,9 +31,24 @@ pub fn State.catch_up(edit self, now: MonotonicTime) {
 
 pub fn State.answer(edit self, now: MonotonicTime, datagram: Datagram) -> Text? {
   @catch_up(now)
-  if @repeats.earlier_reply(datagram) is some(reply) { return reply }
+  @respond(try protocol.parse(datagram.bytes), datagram)
+}
 
-  answer = try protocol.answer(edit @bench, datagram.bytes)
-  if answer.is_once_only { @repeats.remember(datagram, answer.reply, now) }
-  answer.reply
+fn State.respond(edit self, request: Request, datagram: Datagram) -> Text {
+  // A copy gets the first reply, and does nothing. A poll is never taken for one.
+  claim if request.is_once_only() and (old @repeats).earlier_reply(datagram) is some(earlier) {
+    result == earlier and identical(@bench, old @bench)
+  } else {
+    is_right_reply(result, request, old @bench, @bench)
+  }
+
+  claim @bench.boot == old @bench.boot or request.is_restart()
+  claim if request.is_once_only() { @repeats.earlier_reply(datagram) == result }
+
+  if not request.is_once_only() { return protocol.answer(edit @bench, request) }
+  if @repeats.earlier_reply(datagram) is some(earlier) { return earlier }
+
+  reply = protocol.answer(edit @bench, request)
+  @repeats.remember(datagram, reply, @caught_up_at)
+  reply
 }
