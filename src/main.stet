@@ -11,6 +11,8 @@ import net { LocalPort }
 import serving
 import shared_state
 import tasks
+import ./bench
+import ./protocol
 import ./repeats { Datagram }
 import ./state { Shared }
 
@@ -20,6 +22,20 @@ const max_request_size = 1024
 data Options is cli.Cli {
   port: net.Port,  // where to listen, on this machine, or 0 for any free port
 }
+
+// A caller gets only the reply that was just made for its own datagram.
+claim before Udp.reply(_, to, bytes) inside handle_datagram {
+  any state.State.respond(_, request, datagram) returned reply {
+    protocol.parse(datagram.bytes) == request and to == datagram.sender and bytes == "{reply}\n"
+  }
+}
+
+claim never uses Udp.send
+
+// Nothing else can start the clock afresh, and so set it back without a new boot number.
+claim before state.new() { state.new never called }
+claim never uses bench.Bench.new except [state.new]
+claim never uses bench.Bench.restart except [state.State.respond]
 
 fn main() -> u8 {
   Options { port } = cli.read<Options>("master-clock") catch e { return cli.report(e) }
