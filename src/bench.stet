@@ -28,7 +28,17 @@ pub type Bench {
   claim every pub method { @recovers_from(old self) }
 
 pub spec fn Bench.carries_on_from(self, earlier: Bench) -> Bool {
-  @boot == earlier.boot and @appliance.carries_on_from(earlier.appliance)
+  @boot == earlier.boot
+    and @appliance.carries_on_from(earlier.appliance)
+    and @keeps_pace_since(earlier)
+}
+
+// From tick to tick, the dial gains or loses at most 1 part in 1,900 of the true time.
+spec fn Bench.keeps_pace_since(self, earlier: Bench) -> Bool {
+  before = earlier.appliance.servo else return true
+  elapsed = @second_began - earlier.second_began
+  @appliance.servo is some(after)
+    and 1_900 * (after.dial.start - before.dial.start - elapsed).abs() <= elapsed
 }
 
 // Every change leaves the bench this way, and so by `runs_join` does any run of changes.
@@ -85,7 +95,7 @@ pub fn Bench.new(now: Int) -> Bench {
   claim result.appliance.servo is not none
 
   var bench = Bench { now, second_began: now }
-  bench.tick_appliance()
+  bench.appliance.tick(bench.references.poll(now, edit bench.noise), bench.oscillator.temperature)
   bench
 }
 
@@ -163,11 +173,7 @@ fn Bench.begin_next_second(edit self) {
   @second_began += @oscillator.second_length()
   @now = @second_began
   @oscillator.tick(edit @noise)
-  @tick_appliance()
-}
-
-fn Bench.tick_appliance(edit self) {
-  @appliance.tick(@references.poll(@second_began, edit @noise), @oscillator.temperature)
+  @appliance.tick(@references.poll(@now, edit @noise), @oscillator.temperature)
 }
 
 fn Bench.poll_now(edit self) { @appliance.hear(@references.poll(@now, edit @noise)) }

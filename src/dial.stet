@@ -25,6 +25,7 @@ pub fn Dial.end(self) -> Int { @start + second + @trim }
 // Callers who ask in the same instant get timestamps that are a nanosecond apart.
 pub fn Dial.stamp(edit self, fraction: Fraction) -> Int {
   claim result > old @latest and @latest == result
+  claim result == @shown(fraction) or result == old @latest + 1
 
   @latest = max(@shown(fraction), @latest + 1)
   @latest
