@@ -5,6 +5,9 @@
   answer, so the clock follows a lone survivor, even a wrong one.
 - **May an order break a tie?** When the references split evenly, no majority contradicts either
   side, and none confirms it. Here the order is refused, which is the safer choice.
+- **Is a wider bound worth keeping rule 5 to the letter?** Here it is. Half of the references isn't
+  "most", and ntp alone counts as healthy. So with only gps and ntp answering, the bound is ntp's 50
+  to 75 µs, and not gps's 150 ns.
 - **When is the clock out of service?** Here, only from a start or a restart until a majority first
   agrees. However large its error bound grows, it stays in service and says so.
 - **Who may call?** The spec has no sign-in, and a UDP sender can be forged. So the server listens

@@ -73,27 +73,42 @@ afresh. UDP can reorder replies, so use ids to put timestamps in the order that 
 
 ## What's proved, and what's only tested
 
-Proved of the appliance, from one restart to the next:
-- Each timestamp is later than all before it.
-- While no source is selected, the stated error bound never shrinks.
-- The selected source is never one that the majority contradicts, and there is one whenever a
-  majority agrees.
-- An order for a source that the majority contradicts is refused, changes nothing, and names exactly
-  the readings that contradict it. An order for one of an agreeing majority is carried out.
-- The clock polls each second. Its error bound covers every time that the last such poll's majority
-  allowed, carried forward at any drift in the range that the clock has learned.
-- Each second of the clock begins where the last one ended.
+Proved, for any run of requests, from a parsed request to the JSON that's sent back:
+- Within one boot, each timestamp is later than all before it. A poll is refused only until the
+  clock has been set, and is never answered from memory.
+- Only a `restart` request replaces the appliance, and then `boot` rises by one.
+- From one reply to a later one in the same boot, the error bound doesn't shrink, unless a majority
+  agreed at one of the clock's ticks between them. So a tie counts as having no reference.
+- The selected source is one of a majority that agree, and never one that a majority contradicts.
+  There's none just when no majority agrees, and a poll's `mode` and `source` say so.
+- An order is carried out just when its source is one of such a majority. Any other is refused with
+  the right `error`, and changes nothing. A `disagreement` names exactly the readings that
+  contradict the source, each with its offset and tolerance. The exception is a remembered copy of
+  an order, which does nothing and gets the remembered reply.
+- The true time is within the stated bound, unless time has passed while more than half of the
+  answering references were skewed. It's within it again after a restart, or after three minutes in
+  which more than half of them have no skew or delay, whatever the temperature does.
+- From tick to tick, the clock gains or loses at most 1 part in 1,900 of the true time.
 
-Checked as it runs: the clock's rate stays within 510 parts per million of its oscillator's, and no
-number overflows. A check that fails is a panic, and never a wrong answer.
+Where the proofs stop:
+- They're about this simulation. The true time is the bench's, and the drift and noise are those of
+  its oscillator and references.
+- A majority is that of the clock's latest poll. That it polls again at once after a fault is only
+  tested.
+- They say what a reply holds if one is sent, and not that one is. They trust Stet's `shared_state`
+  to keep the state from one request to the next.
+
+Checked as it runs: no number overflows or leaves its range. A check that fails is a panic, and
+never a wrong answer.
 
 Only tested:
-- That the learned range holds the real drift, and so that the true time is within the bound.
-  Generated runs of faults, orders and temperatures check that. It can't hold while most of the
-  answering references are wrong, and may take three minutes of healthy ones to hold again.
-- How closely the clock follows its source, and which source it prefers.
-- The protocol, including the numbers in a disagreement, repeated datagrams and callers who act at
-  once.
+- Reading a request, the names of a reply's fields, and how `time` spells the date in `time_ns`.
+- The replies to `status` and to a bad request, and that a fault, a temperature or a skip is staged
+  as it was asked for.
+- That the bound is small, how closely the clock follows its source, how evenly timestamps advance
+  between ticks, and which source it prefers, including one that it was ordered to earlier.
+- That the bench keeps up with real time, which datagrams are remembered and for how long, and
+  callers who act at once.
 
 ## The code
 
@@ -101,6 +116,9 @@ Only tested:
   source, `servo` steers the `dial` and states the bound, and `drift` learns what the
   `datasheet` leaves open.
 - **The bench** (src/bench.stet) has the true time, the `oscillator` and the `references`.
-- **The server** is `main`, `state`, `protocol` and `repeats`.
+- **The server** is `main`, `state`, `protocol`, `replies` and `repeats`.
+
+To read the proofs from the top, start with the claims in src/main.stet, `protocol.is_right_reply`
+and `bench.timestamps_keep_the_rules`.
 
 NOTES.md has the open questions about the spec, and the rules that must always hold.
