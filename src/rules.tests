@@ -284,6 +284,19 @@ test "any one healthy reference undoes a wrong drift" {
   check_has_recovered(bench)
 }
 
+test "a delayed reference undoes a wrong drift too" {
+  var bench = misled_by(300, seconds: 130)
+  take_step(edit bench, :remove_all)
+  bench.stage(:ntp, :reconnect)
+  bench.stage(:ntp, :delay(1))
+  bench.advance(3_600 * second)
+
+  bench.stage(:ntp, :remove)
+  bench.advance(3_600 * second)
+  stamp = bench.stamp() else panic("the clock is in service")
+  expect (stamp.time - bench.now).abs() <= stamp.error_bound
+}
+
 test "any healthy references undo any creep, whatever the room does" (
   creep: Creep,
   seconds: u8,
