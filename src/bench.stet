@@ -67,7 +67,7 @@ pub proof fn timestamps_keep_the_rules(
   claim if d.appliance.fixes == b.appliance.fixes { later.error_bound >= first.error_bound }
 }
 
-// How long healthy references may need to make up for wrong ones. Whenever it's 0, `stamp` promises
+// How long right references may need to make up for wrong ones. Whenever it's 0, `stamp` promises
 // that the true time is within the bound.
 pub spec fn Bench.time_to_recover(self) -> Int {
   claim 0 <= result <= 180 * second
@@ -77,14 +77,14 @@ pub spec fn Bench.time_to_recover(self) -> Int {
 }
 
 // Once that's 0, it stays so unless time passes while most references are wrong. Until then it
-// counts down while most are healthy.
+// counts down while most are right, however they're delayed.
 pub spec fn Bench.recovers_from(self, earlier: Bench) -> Bool {
   elapsed = @now - earlier.now
   needed = earlier.time_to_recover()
   is_helped = if needed == 0 {
     not earlier.references.are_most_wrong()
   } else {
-    earlier.references.are_most_healthy()
+    earlier.references.are_most_right()
   }
 
   if is_helped or elapsed == 0 { @time_to_recover() <= max(0, needed - elapsed) } else { true }

@@ -42,6 +42,10 @@ pub spec fn References.are_most_wrong(self) -> Bool {
   2 * Source.all.count(source => @is_wrong(source)) > Source.all.count(source => @answers(source))
 }
 
+pub spec fn References.are_most_right(self) -> Bool {
+  2 * Source.all.count(source => @is_wrong(source)) < Source.all.count(source => @answers(source))
+}
+
 pub spec fn References.are_most_healthy(self) -> Bool {
   2 * Source.all.count(source => @is_healthy(source)) > Source.all.count(source => @answers(source))
 }

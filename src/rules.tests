@@ -297,16 +297,23 @@ test "a delayed reference undoes a wrong drift too" {
   expect (stamp.time - bench.now).abs() <= stamp.error_bound
 }
 
-test "any healthy references undo any creep, whatever the room does" (
+test "any right references undo any creep, whatever their delays and the room do" (
   creep: Creep,
   seconds: u8,
   kept: Source,
   removed: List<Source>,
+  delays: [Amount; 5],
   rooms: [Temperature; 6],
 ) {
   var bench = misled_by(creep, seconds: 60 + Int(seconds))
   for source in removed { bench.stage(source, :remove) }
   bench.stage(kept, :reconnect)
+
+  // From a second up, a delay would silence the one that's kept.
+  for at, source in Source.all {
+    bench.stage(source, :delay(Delay(min(delays[at].ns, second - 1))))
+  }
+
   for room in rooms {
     bench.set_room(room)
     bench.advance(30 * second)
