@@ -20,7 +20,7 @@
    shown, and changes nothing.
 4. The clock never follows a source that the majority contradicts, even one that it was ordered to.
 5. The true time is within the stated bound, unless most of the references that answered have been
-   wrong. Three minutes of healthy references make up for that.
+   wrong. Three minutes in which most are right make up for that, even if they're delayed.
 6. The clock never jumps while it's in service. It corrects by about half a millisecond a second at
    most.
 
@@ -34,10 +34,10 @@
   at the oscillator's next second.
 - Until it has measured its drift for a minute, the clock assumes up to 10 parts per million. It
   goes back to that whenever the majority's time jumps.
-- The bound allows for whatever drift healthy references last measured, so after a minute on ntp
-  alone it grows by about 1.7 µs a second in holdover. The steering keeps an earlier, sharper
-  measurement until that's contradicted. So does the bound, if delays make the references vaguer
-  than ntp.
+- The bound allows for whatever drift the references last measured. So in holdover it grows by about
+  1.7 µs a second after a minute on ntp alone, and by about 12 µs after one in which most were
+  delayed by a millisecond. The steering keeps an earlier, sharper measurement until that's
+  contradicted.
 - In holdover the clock keeps cancelling its learned drift, but stops any correction in progress.
 - A restart forgets the order and the learned drift. Staged faults and the temperature stay.
 - Nothing is saved. The true time starts from the machine's date, and ignores later changes to it.

@@ -87,7 +87,7 @@ Proved, for any run of requests, from a parsed request to the JSON that's sent b
   an order, which does nothing and gets the remembered reply.
 - The true time is within the stated bound, unless time has passed while more than half of the
   answering references were skewed. It's within it again after a restart, or after three minutes in
-  which more than half of them have no skew or delay, whatever the temperature does.
+  which more than half of them have no skew, whatever their delays and the temperature do.
 - From tick to tick, the clock gains or loses at most 1 part in 1,900 of the true time.
 
 Where the proofs stop:

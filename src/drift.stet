@@ -4,15 +4,11 @@ import ./datasheet
 import ./oscillator { is_one_second, least_drift, most_drift }
 import ./span { Span }
 import ./units { Temperature, second }
-import ./vote { Source }
 
 const window_seconds = 60
 
 // In parts per billion. Five healthy references give about 18.
 const max_good_error = 50
-
-// Healthy references never agree on a time that's vaguer than ntp's reading.
-const max_healthy_width: Int = 2 * Source.ntp.accuracy
 
 const rated_drift: Span = Span.around(0, datasheet.max_drift)
 
@@ -75,10 +71,9 @@ pub fn Learner.tick(edit self, agreed: Span?, temperature: Temperature) {
     temperatures: @window.temperatures,
   }
 
-  // What's known may have come from references that were wrong. So the bound goes by whatever
-  // healthy ones measure, even if their errors or a changing temperature make that vaguer.
-  looks_healthy = max(@window.began.width(), now.width()) <= max_healthy_width
-  if looks_healthy or measured.outdoes(@trusted, temperature) { @trusted = measured }
+  // What's known may have come from references that were wrong, and a vague measurement can't show
+  // that it didn't. So the bound always goes by the latest.
+  @trusted = measured
   if measured.outdoes(@sharpest, temperature) { @sharpest = measured }
   @window = Window(now, temperature)
 }
@@ -122,29 +117,21 @@ fn Measurement.drift_at(self, temperature: Temperature) -> Span {
 // The rest of this file says when what has been learned is right. `now` is the true time of the
 // latest tick.
 
-// The most ticks of healthy references that it takes until all that it knows is right. A window
-// that began wrong or vague has to end before a good one can begin.
+// The most ticks of right references that it takes until all that it knows is right. A window that
+// began wrong has to end before a good one can begin.
 pub spec fn Learner.ticks_to_recover(self, now: Int, temperature: Temperature) -> Int {
   claim 0 <= result <= 120
 
   rest_of_window = max(1, window_seconds - @window.seconds)
-  if @window.is_right(now, temperature) {
-    if is_right(@trusted) { return 0 }
-    if is_narrow(@window.began) { return rest_of_window }
-  }
-
-  rest_of_window + window_seconds
+  if not @window.is_right(now, temperature) { return rest_of_window + window_seconds }
+  if is_right(@trusted) { 0 } else { rest_of_window }
 }
 
-// What a tick does to that count. Only a wrong time can raise it from 0, and a healthy one lowers
-// it.
+// What a tick does to that count. Only a wrong time can raise it from 0, and a right one lowers it.
 pub spec fn makes_progress(agreed: Span?, now: Int, before: Int, after: Int) -> Bool {
   span = agreed else return before > 0 or after == 0
-  if not (span.low <= now <= span.high) { return true }
-  if before == 0 { after == 0 } else { after < before or not is_narrow(span) }
+  if span.low <= now <= span.high { after <= max(0, before - 1) } else { true }
 }
-
-pub spec fn is_narrow(time: Span) -> Bool { time.high - time.low <= max_healthy_width }
 
 pub spec fn holds_real_drift(drift: Span, temperature: Temperature) -> Bool {
   drift.low <= least_drift(temperature) and most_drift(temperature) <= drift.high

@@ -32,13 +32,15 @@ test "a measurement carries on through a gap in the references" {
   expect trial.learner.drift_at(room) == Span.around(500, 5)
 }
 
-test "vague references don't erase what was learned, unless they contradict it" {
+test "vague references widen the range, and move the best guess only if they contradict it" {
   var trial = Trial {}
   trial.run(60, drift: 500, error: 300)
-  trial.run(120, drift: 500, error: 60_000)
-  expect trial.learner.drift_at(room) == Span.around(500, 14)
+  trial.run(120, drift: 600, error: 60_000)
+  expect trial.learner.drift_at(room) == Span.around(600, 2_004)
+  expect trial.learner.best_guess(room) == 500
   trial.run(60, drift: 5_000, error: 60_000)
   expect trial.learner.drift_at(room) == Span.around(5_000, 2_004)
+  expect trial.learner.best_guess(room) == 5_000
 }
 
 test "references as vague as ntp widen the drift's range, but don't move the best guess" {

@@ -1,6 +1,5 @@
 // The simulated references, and the faults that a test has given them.
 import random
-import ./drift { is_narrow }
 import ./span { Span }
 import ./units { second }
 import ./vote { Reading, Source, half_allow, majority_allows }
@@ -20,7 +19,7 @@ pub type References { faults: List<Faults> }
   claim @faults.size == Source.all.size
 
 pub fn References.new() -> References {
-  claim result.are_most_healthy()
+  claim result.are_most_right()
 
   References { faults: Source.all.map(_ => Faults {}) }
 }
@@ -35,8 +34,6 @@ spec fn References.is_wrong(self, source: Source) -> Bool {
   @answers(source) and @faults_of(source).skew != 0
 }
 
-spec fn References.is_healthy(self, source: Source) -> Bool { @faults_of(source) == Faults {} }
-
 // "Most" is of those that answer.
 pub spec fn References.are_most_wrong(self) -> Bool {
   2 * Source.all.count(source => @is_wrong(source)) > Source.all.count(source => @answers(source))
@@ -44,10 +41,6 @@ pub spec fn References.are_most_wrong(self) -> Bool {
 
 pub spec fn References.are_most_right(self) -> Bool {
   2 * Source.all.count(source => @is_wrong(source)) < Source.all.count(source => @answers(source))
-}
-
-pub spec fn References.are_most_healthy(self) -> Bool {
-  2 * Source.all.count(source => @is_healthy(source)) > Source.all.count(source => @answers(source))
 }
 
 pub fn References.stage(edit self, source: Source, fault: Fault) {
@@ -66,24 +59,14 @@ pub fn References.poll(self, now: Int, edit noise: random.Rng) -> List<Reading> 
     agreed.low <= now <= agreed.high
   }
 
-  claim if @are_most_healthy() {
-    vote.agreed_time(result) is some(agreed) and is_narrow(agreed)
-  }
+  claim if @are_most_right() { vote.agreed_time(result) is not none }
 
   var readings = List<Reading>()
   for at, source in Source.all {
     spec polled = Source.all[..at]
 
     invariant readings.size == polled.count(each => @answers(each))
-    invariant readings.count(each => @is_healthy(each.source))
-      == polled.count(each => @is_healthy(each))
     invariant readings.size - vote.allowing(readings, now) <= polled.count(each => @is_wrong(each))
-    invariant every each in readings {
-      Int(each.source) < at
-        and if @is_healthy(each.source) { is_accurate(each.time, each.source, now) } else { true }
-    }
-
-    invariant @are_healthy_ones_close(readings)
 
     if measure(source, @faults_of(source), now, edit noise) is some(time) {
       readings.push(Reading { source, time })
@@ -91,11 +74,7 @@ pub fn References.poll(self, now: Int, edit noise: random.Rng) -> List<Reading> 
   }
 
   prove if not @are_most_wrong() and readings.size > 0 { half_allow(readings, now) }
-  prove if @are_most_healthy() { majority_allows(readings, now) }
-  proof if @are_most_healthy() and vote.agreed_time(readings) is some(agreed) {
-    a_healthy_reading_allows(self, readings, agreed.low)
-    a_healthy_reading_allows(self, readings, agreed.high)
-  }
+  prove if @are_most_right() { majority_allows(readings, now) }
 
   readings
 }
@@ -106,35 +85,8 @@ pub fn References.poll(self, now: Int, edit noise: random.Rng) -> List<Reading> 
 fn measure(source: Source, faults: Faults, now: Int, edit noise: random.Rng) -> Span? {
   claim (result is none) == (faults.is_removed or faults.delay >= poll_timeout)
   claim if result is some(time) { time.low <= now + faults.skew <= time.high }
-  claim if faults == Faults {} { result is some(time) and is_accurate(time, source, now) }
 
   if faults.is_removed or faults.delay >= poll_timeout { return none }
   told = now + faults.skew + noise.between(-source.accuracy / 2, source.accuracy / 2)
   Span { low: told - source.accuracy - faults.delay, high: told + source.accuracy }
-}
-
-// The rest of this file proves that a healthy majority keeps the agreed time narrow: each of its
-// ends lies in a healthy reading, and those are all close together.
-
-spec fn is_accurate(time: Span, source: Source, now: Int) -> Bool {
-  time.high - time.low == 2 * source.accuracy
-    and 2 * (time.low + source.accuracy - now).abs() <= source.accuracy
-}
-
-spec fn References.are_healthy_ones_close(self, readings: [Reading]) -> Bool {
-  every a in readings {
-    every b in readings {
-      if @is_healthy(a.source) and @is_healthy(b.source) {
-        b.time.high - a.time.low <= 2 * Source.ntp.accuracy
-      }
-    }
-  }
-}
-
-proof fn a_healthy_reading_allows(references: References, readings: [Reading], instant: Int) {
-  require 2 * readings.count(each => references.is_healthy(each.source)) > readings.size
-  require half_allow(readings, instant)
-  claim any each in readings {
-    references.is_healthy(each.source) and each.time.low <= instant <= each.time.high
-  }
 }

@@ -127,7 +127,7 @@ fn Servo.truth_at_end(self) -> Span {
   Span { low: @truth.low + second - @drift.high, high: @truth.high + second - @drift.low }
 }
 
-// The most ticks of healthy references that it takes until `truth` and `drift` are right, and stay
+// The most ticks of right references that it takes until `truth` and `drift` are right, and stay
 // so. `began` is the true time of the latest tick.
 pub spec fn Servo.ticks_to_recover(self, began: Int, temperature: Temperature) -> Int {
   is_right = @truth.low <= began <= @truth.high and holds_real_drift(@drift, temperature)
