@@ -55,6 +55,22 @@ test "a spell on ntp alone doesn't spoil the holdover that follows" {
   expect bench.error().abs() < 50 * microsecond
 }
 
+test "with only gps and ntp, the clock learns its new drift after the room warms" {
+  var bench = Bench(noon)
+  bench.advance(120 * second)
+  for source in [Source.galileo, :ptp, :irig] { bench.stage(source, :remove) }
+  bench.set_room(450)
+  bench.advance(3_600 * second)
+  expect bench.error().abs() < 100
+}
+
+test "delays on the other references aren't mistaken for drift" {
+  var bench = Bench(noon)
+  for source in [Source.ptp, :irig, :ntp] { bench.stage(source, :delay(millisecond)) }
+  bench.advance(3_600 * second)
+  expect bench.error().abs() < 100
+}
+
 test "a jump in every reference isn't mistaken for drift" {
   var bench = Bench(noon)
   bench.advance(150 * second)
