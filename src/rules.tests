@@ -221,13 +221,18 @@ test "the rules hold in a long holdover, from any temperature to any other" (
   check_rules(steps)
 }
 
-test "a few minutes of healthy references undo any wrong lesson" (steps: List<(Step, Pause)>) {
+fn bench_after(steps: [(Step, Pause)]) -> Bench {
   var bench = Bench(1_800_000_000 * second)
   for (step, pause) in steps {
     take_step(edit bench, step)
     bench.advance(pause.ns)
   }
 
+  bench
+}
+
+test "a few minutes of healthy references undo any wrong lesson" (steps: List<(Step, Pause)>) {
+  var bench = bench_after(steps)
   mend_all(edit bench)
   bench.advance(180 * second)
   check_has_recovered(bench)
@@ -320,4 +325,34 @@ test "any right references undo any creep, whatever their delays and the room do
   }
 
   check_has_recovered(bench)
+}
+
+// The nanoseconds that the clock would gain in 100 seconds on its own.
+fn gain_in_holdover(take bench: Bench) -> Int? {
+  take_step(edit bench, :remove_all)
+  bench.advance(2 * second)  // This ends any correction.
+  before = try bench.true_error()
+  bench.advance(100 * second)
+  (try bench.true_error()) - before
+}
+
+test "whatever came before, the clock learns its drift from any source that it can follow" (
+  steps: List<(Step, Pause)>,
+  kept: Source,
+  delays: [Amount; 5],
+  room: Temperature,
+) {
+  var bench = bench_after(steps)
+  mend_all(edit bench)
+  for at, source in Source.all {
+    delay = if source == kept { min(delays[at].ns, second - 1) } else { delays[at].ns }
+    bench.stage(source, :delay(Delay(delay)))
+  }
+
+  bench.set_room(room)
+  while bench.oscillator.temperature != room { bench.advance(second) }
+
+  minutes = if bench.appliance.selector.selected?.source == :ntp { 80 } else { 3 }
+  bench.advance(minutes * 60 * second)
+  expect gain_in_holdover(bench) is some(gain) and gain.abs() <= 50 * 100
 }
