@@ -36,8 +36,10 @@
   goes back to that whenever the majority's time jumps.
 - The bound allows for whatever drift the references last measured. So in holdover it grows by about
   1.7 µs a second after a minute on ntp alone, and by about 12 µs after one in which most were
-  delayed by a millisecond. The steering keeps an earlier, sharper measurement until that's
-  contradicted.
+  delayed by a millisecond.
+- The steering also learns the drift from the selected source, however vague the others are. At a
+  steady temperature it's within 50 ns a second after three minutes, or 80 minutes on ntp. Meanwhile
+  it keeps an earlier, sharper measurement, unless that's contradicted.
 - In holdover the clock keeps cancelling its learned drift, but stops any correction in progress.
 - A restart forgets the order and the learned drift. Staged faults and the temperature stay.
 - Nothing is saved. The true time starts from the machine's date, and ignores later changes to it.

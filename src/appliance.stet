@@ -4,6 +4,7 @@ import ./drift { makes_progress }
 import ./oscillator { is_one_second }
 import ./selector { Refusal, Selector, is_right_answer }
 import ./servo { Fix, Servo, Stamp, is_counted_as }
+import ./span { Span }
 import ./units { Fraction, Temperature }
 import ./vote { Reading, Source, majority_agrees, spans_what_half_allow }
 
@@ -146,5 +147,5 @@ fn Appliance.fix(self) -> Fix? {
   // So the panic below is never reached.
   prove vote.agreed_time(@selector.readings) is not none
   agreed = vote.agreed_time(@selector.readings) else panic("a selected source has a majority")
-  Fix { target: selected.time.middle(), agreed }
+  Fix { target: Span.around(selected.time.middle(), selected.source.accuracy), agreed }
 }

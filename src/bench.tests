@@ -71,6 +71,15 @@ test "delays on the other references aren't mistaken for drift" {
   expect bench.error().abs() < 100
 }
 
+test "a jump in the source that the majority lets by isn't mistaken for drift" {
+  var bench = Bench(noon)
+  for source in [Source.galileo, :ptp, :irig] { bench.stage(source, :remove) }
+  bench.advance(150 * second)
+  bench.stage(:gps, each(:skew(20 * microsecond), :delay(40 * microsecond)))
+  bench.advance(60 * second)
+  expect (bench.error().abs() - 20 * microsecond).abs() < 100
+}
+
 test "a jump in every reference isn't mistaken for drift" {
   var bench = Bench(noon)
   bench.advance(150 * second)

@@ -18,8 +18,12 @@ type Window { began: Span, seconds: Size = 0, temperatures: Span }
 // The average drift over a window, and the temperatures that the crystal had during it.
 type Measurement { drift: Span, temperatures: Span }
 
+// A window on the selected source alone, in which its time has had no gap or jump.
+type Run { window: Window, latest: Span }
+
 pub type Learner {
   window: Window,
+  run: Run? = none,
   trusted: Measurement? = none,   // what the error bound goes by
   sharpest: Measurement? = none,  // what the steering goes by
 }
@@ -61,21 +65,42 @@ pub fn Learner.tick(edit self, agreed: Span?, temperature: Temperature) {
     }
   }
 
-  @window.seconds += 1
-  @window.temperatures = @window.temperatures.including(temperature)
+  @window.count_second(temperature)
   now = agreed else return
   if @window.seconds < window_seconds { return }
 
-  measured = Measurement {
-    drift: average_drift(@window.began, now, @window.seconds),
-    temperatures: @window.temperatures,
-  }
+  measured = @window.measure(now)
 
   // What's known may have come from references that were wrong, and a vague measurement can't show
   // that it didn't. So the bound always goes by the latest.
   @trusted = measured
   if measured.outdoes(@sharpest, temperature) { @sharpest = measured }
   @window = Window(now, temperature)
+}
+
+// Counts the same second against the selected source's time, if there is one. The majority may be
+// far vaguer than that source, and the steering needn't be as sure as the bound.
+pub fn Learner.watch_source(edit self, told: Span?, temperature: Temperature) {
+  claim @window == old @window and @trusted == old @trusted
+
+  earlier = @run.take()
+  now = told else return
+  var window = Window(now, temperature)
+  if earlier is some(run) and average_drift(run.latest, now, 1).overlaps(@drift_at(temperature)) {
+    window = run.window
+    window.count_second(temperature)
+  }
+
+  if window.seconds >= window_seconds {
+    measured = window.measure(now)
+    if measured.outdoes(@sharpest, temperature) { @sharpest = measured }
+
+    // A noisy source needs a longer run, unless a better one has taken over.
+    is_good = measured.drift.error() + datasheet.max_wander <= max_good_error
+    if is_good or now.width() < window.began.width() { window = Window(now, temperature) }
+  }
+
+  @run = Run { window, latest: now }
 }
 
 // Vague references don't erase what good ones taught. But a good measurement always counts, even if
@@ -107,6 +132,15 @@ fn average_drift(began: Span, ended: Span, seconds: Int) -> Span {
 
 fn Window.new(began: Span, temperature: Temperature) -> Window {
   Window { began, temperatures: Span.around(temperature, 0) }
+}
+
+fn Window.count_second(edit self, temperature: Temperature) {
+  @seconds += 1
+  @temperatures = @temperatures.including(temperature)
+}
+
+fn Window.measure(self, ended: Span) -> Measurement {
+  Measurement { drift: average_drift(@began, ended, @seconds), temperatures: @temperatures }
 }
 
 fn Measurement.drift_at(self, temperature: Temperature) -> Span {

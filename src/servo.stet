@@ -15,7 +15,7 @@ const rounding_error = 3
 
 // What a poll that found a majority says about the instant at which it was taken.
 pub data Fix {
-  target: Int,   // the time according to the selected source
+  target: Span,  // the time according to the selected source, give or take its noise
   agreed: Span,  // every time that no majority rules out
 }
 
@@ -41,7 +41,8 @@ pub fn Servo.new(fix: Fix, temperature: Temperature) -> Servo {
   }
 
   learner = Learner(fix.agreed, temperature)
-  Servo { dial: Dial(fix.target), truth: fix.agreed, drift: learner.drift_at(temperature), learner }
+  dial = Dial(fix.target.middle())
+  Servo { dial, truth: fix.agreed, drift: learner.drift_at(temperature), learner }
 }
 
 // Begins the oscillator's next second.
@@ -80,9 +81,12 @@ pub fn Servo.tick(edit self, fix: Fix?, temperature: Temperature) {
     @learner.tick(fix?.agreed, temperature)
   }
 
+  @learner.watch_source(fix?.target, temperature)
+
   var correction = 0
   if fix is some(Fix { target, agreed }) {
-    correction = ((target - @dial.end()) / settling_seconds).clamp(-max_correction, max_correction)
+    offset = target.middle() - @dial.end()
+    correction = (offset / settling_seconds).clamp(-max_correction, max_correction)
     @truth = agreed
     @stated_bound = 0
   } else {
