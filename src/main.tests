@@ -218,6 +218,19 @@ test "a test can warm the room, and skip ahead" {
   })
 }
 
+test "status shows the drift that the clock has learned, even while most references are vague" {
+  with_server(() => {
+    for source in ["ptp", "irig", "ntp"] {
+      order(
+        json.object().text("op", "delay").text("source", source).int("ns", millisecond).finish()
+      )
+    }
+
+    wait(300s)
+    expect 1_790 <= status().at("drift_ppb").int() <= 1_810
+  })
+}
+
 test "a change with an id is made once, however often it arrives in a minute" {
   with_server(() => {
     skip = `{"op":"skip","seconds":3600,"id":1}`
