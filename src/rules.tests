@@ -2,6 +2,7 @@
 // NOTES.md from what a caller sees and from the true time.
 import json
 import ./bench { Bench }
+import ./datasheet
 import ./protocol
 import ./references { Delay, Skew }
 import ./servo { Stamp }
@@ -355,4 +356,19 @@ test "whatever came before, the clock learns its drift from any source that it c
   minutes = if bench.appliance.selector.selected?.source == :ntp { 80 } else { 3 }
   bench.advance(minutes * 60 * second)
   expect gain_in_holdover(bench) is some(gain) and gain.abs() <= 50 * 100
+}
+
+test "the drift that status shows is the one that the clock cancels" (steps: List<(Step, Pause)>) {
+  var bench = bench_after(steps)
+  bench.set_room(bench.oscillator.temperature)
+  allowed = bench.appliance.servo?.drift else return
+
+  status = ask(edit bench, json.object().text("op", "status"))
+  learned = status.at("drift_ppb").int()
+  uncancelled = status.at("true_drift_ppb").int() - learned
+  expect gain_in_holdover(bench) is some(gain)
+    and (gain - 100 * uncancelled).abs() <= 100 * datasheet.max_wander
+
+  shown = Span.around(learned, status.at("drift_error_ppb").int())
+  expect shown.has(allowed.low) and shown.has(allowed.high)
 }
