@@ -41,5 +41,6 @@
   steady temperature it's within 50 ns a second after three minutes, or 80 minutes on ntp. Meanwhile
   it keeps an earlier, sharper measurement, unless that's contradicted.
 - In holdover the clock keeps cancelling its learned drift, but stops any correction in progress.
+  That's the drift that `status` shows, with an error that covers all that the bound allows for.
 - A restart forgets the order and the learned drift. Staged faults and the temperature stay.
 - Nothing is saved. The true time starts from the machine's date, and ignores later changes to it.

@@ -126,7 +126,8 @@ fn bad_request(id: Int?, detail: Str) -> Text {
 }
 
 fn status_reply(id: Int?, bench: Bench) -> Text {
-  drift = bench.appliance.servo?.drift
+  servo = bench.appliance.servo
+  temperature = bench.oscillator.temperature
   json.object()
     .int("id", id)
     .bool("ok", true)
@@ -134,9 +135,9 @@ fn status_reply(id: Int?, bench: Bench) -> Text {
     .put("source", bench.appliance.selector.selected?.source.name)
     .int("boot", bench.boot)
     .put("ordered", bench.appliance.selector.ordered?.name)
-    .int("drift_ppb", drift?.middle())
-    .int("drift_error_ppb", drift?.error())
-    .decimal("celsius", bench.oscillator.temperature, 1)
+    .int("drift_ppb", servo?.learned_drift(temperature))
+    .int("drift_error_ppb", servo?.learned_drift_error(temperature))
+    .decimal("celsius", temperature, 1)
     .text("true_time", replies.date_text(bench.now))
     .int("true_error_ns", bench.true_error())
     .int("true_drift_ppb", bench.oscillator.drift())

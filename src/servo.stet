@@ -94,7 +94,17 @@ pub fn Servo.tick(edit self, fix: Fix?, temperature: Temperature) {
   }
 
   @drift = @learner.drift_at(temperature)
-  @dial.tick(Trim(correction - @learner.best_guess(temperature)))
+  @dial.tick(Trim(correction - @learned_drift(temperature)))
+}
+
+// The drift that the steering cancels.
+pub fn Servo.learned_drift(self, temperature: Temperature) -> Int {
+  @learner.best_guess(temperature)
+}
+
+// How far from that the error bound allows the drift to be.
+pub fn Servo.learned_drift_error(self, temperature: Temperature) -> Int {
+  @drift.furthest_from(@learned_drift(temperature))
 }
 
 pub fn Servo.stamp(edit self, fraction: Fraction) -> Stamp {
