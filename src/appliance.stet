@@ -65,6 +65,11 @@ pub fn Appliance.tick(edit self, take readings: List<Reading>, temperature: Temp
     @servo is some(servo) and spans_what_half_allow(servo.truth, old readings)
   }
 
+  // A clock that has just been set to the right time has nothing to unlearn.
+  claim if old @servo is none and vote.agreed_time(old readings) is some(agreed) {
+    every now in agreed.low..=agreed.high { @ticks_to_recover(now, temperature) == 0 }
+  }
+
   claim every began: Int {
     every ended: Int {
       every was: Temperature {

@@ -15,17 +15,22 @@ const last_date = 7_258_118_400 * second
 pub type Bench {
   pub readonly now: Int,  // the true time
   second_began: Int,      // the true time of the oscillator's last tick
-  pub readonly oscillator: Oscillator = Oscillator(),
-  pub readonly references: References = References(),
-  noise: random.Rng = random.new(1),
-  pub readonly appliance: Appliance = Appliance(),
+  pub readonly oscillator: Oscillator,
+  pub readonly references: References,
+  noise: random.Rng,
+  pub readonly appliance: Appliance,
   pub readonly boot: Int = 1,  // how many times the appliance has started
 }
   // Only a restart replaces the appliance.
   claim every method except [restart] { @carries_on_from(old self) }
 
   claim 0 <= @now - @second_began < @oscillator.second_length()
-  claim every pub method { @recovers_from(old self) }
+  claim every pub method { @recovers_from(old self) and @holds_over_from(old self) }
+
+  // The clock votes on the references as they're staged now, and on a poll from this second.
+  claim any polled_at in @second_began..=@now {
+    @references.could_give(@appliance.selector.readings, polled_at)
+  }
 
 pub spec fn Bench.carries_on_from(self, earlier: Bench) -> Bool {
   @boot == earlier.boot
@@ -67,6 +72,12 @@ pub proof fn timestamps_keep_the_rules(
   claim if d.appliance.fixes == b.appliance.fixes { later.error_bound >= first.error_bound }
 }
 
+// While no reference answers, the clock gets no fix. So by the rule above, its bound can't shrink.
+pub spec fn Bench.holds_over_from(self, earlier: Bench) -> Bool {
+  if not earlier.references.are_all_silent() or @boot != earlier.boot { return true }
+  @appliance.fixes == earlier.appliance.fixes
+}
+
 // How long right references may need to make up for wrong ones. Whenever it's 0, `stamp` promises
 // that the true time is within the bound.
 pub spec fn Bench.time_to_recover(self) -> Int {
@@ -94,9 +105,11 @@ pub fn Bench.new(now: Int) -> Bench {
   claim result.now == now and result.boot == 1 and result.time_to_recover() == 0
   claim result.appliance.servo is not none
 
-  var bench = Bench { now, second_began: now }
-  bench.appliance.tick(bench.references.poll(now, edit bench.noise), bench.oscillator.temperature)
-  bench
+  references = References()
+  oscillator = Oscillator()
+  var noise = random.new(1), appliance = Appliance()
+  appliance.tick(references.poll(now, edit noise), oscillator.temperature)
+  Bench { now, second_began: now, oscillator, references, noise, appliance }
 }
 
 // Lets this many nanoseconds of true time pass.
@@ -107,7 +120,7 @@ pub fn Bench.advance(edit self, elapsed: Int) {
   end = @now + elapsed
   while end - @second_began >= @oscillator.second_length() {
     invariant old @now <= @now <= end and @references == old @references
-    invariant @carries_on_from(old self) and @recovers_from(old self)
+    invariant @carries_on_from(old self) and @recovers_from(old self) and @holds_over_from(old self)
 
     @begin_next_second()
   }
@@ -131,7 +144,7 @@ pub fn Bench.set_room(edit self, temperature: Temperature) { @oscillator.room = 
 // fault.
 pub fn Bench.stage(edit self, source: Source, fault: Fault) {
   @references.stage(source, fault)
-  @poll_now()
+  @appliance.hear(@references.poll(@now, edit @noise))
 }
 
 // The appliance forgets everything, and is out of service until a tick finds a majority. That's the
@@ -142,7 +155,7 @@ pub fn Bench.restart(edit self) {
 
   @appliance = Appliance()
   @boot += 1
-  @poll_now()
+  @appliance.hear(@references.poll(@now, edit @noise))
 }
 
 pub fn Bench.follow(edit self, source: Source) -> Refusal? {
@@ -168,15 +181,13 @@ pub fn Bench.true_error(self) -> Int? { (try @appliance.servo).dial.shown(@fract
 
 fn Bench.begin_next_second(edit self) {
   claim @now == old @second_began + (old @oscillator).second_length() and @second_began == @now
-  claim @references == old @references and @recovers_from(old self)
+  claim @references == old @references and @recovers_from(old self) and @holds_over_from(old self)
 
   @second_began += @oscillator.second_length()
   @now = @second_began
   @oscillator.tick(edit @noise)
   @appliance.tick(@references.poll(@now, edit @noise), @oscillator.temperature)
 }
-
-fn Bench.poll_now(edit self) { @appliance.hear(@references.poll(@now, edit @noise)) }
 
 fn Bench.fraction(self) -> Fraction {
   Fraction((@now - @second_began) * second / @oscillator.second_length())

@@ -57,7 +57,8 @@ pub spec fn Request.is_restart(self) -> Bool { self is :valid(_, :restart) }
 pub fn answer(edit bench: Bench, request: Request) -> Text {
   claim is_right_reply(result, request, old bench, bench)
   claim bench.boot == old bench.boot + Int(request.is_restart())
-  claim bench.comes_after(old bench) and bench.recovers_from(old bench)
+  claim bench.comes_after(old bench)
+  claim bench.recovers_from(old bench) and bench.holds_over_from(old bench)
 
   match request {
     :valid(id, command) => run(edit bench, id, command)

@@ -43,6 +43,22 @@ pub spec fn References.are_most_right(self) -> Bool {
   2 * Source.all.count(source => @is_wrong(source)) < Source.all.count(source => @answers(source))
 }
 
+pub spec fn References.are_all_silent(self) -> Bool {
+  Source.all.count(source => @answers(source)) == 0
+}
+
+// There's one reading for each reference that answers, with its skew and its delay.
+pub spec fn References.could_give(self, readings: [Reading], now: Int) -> Bool {
+  readings.map(each => each.source) == Source.all.filter(source => @answers(source))
+    and every each in readings { @has_staged_faults(each, now) }
+}
+
+spec fn References.has_staged_faults(self, reading: Reading, now: Int) -> Bool {
+  faults = @faults_of(reading.source)
+  Span { low, high } = reading.time
+  low <= now + faults.skew <= high and high - low == 2 * reading.source.accuracy + faults.delay
+}
+
 pub fn References.stage(edit self, source: Source, fault: Fault) {
   edit faults = @faults[Int(source)]
   match fault {
@@ -55,6 +71,7 @@ pub fn References.stage(edit self, source: Source, fault: Fault) {
 
 // Returns a reading from each reference that answers, for the instant whose true time is `now`.
 pub fn References.poll(self, now: Int, edit noise: random.Rng) -> List<Reading> {
+  claim @could_give(result, now)
   claim if not @are_most_wrong() and vote.agreed_time(result) is some(agreed) {
     agreed.low <= now <= agreed.high
   }
@@ -66,6 +83,8 @@ pub fn References.poll(self, now: Int, edit noise: random.Rng) -> List<Reading> 
     spec polled = Source.all[..at]
 
     invariant readings.size == polled.count(each => @answers(each))
+    invariant readings.map(each => each.source) == polled.filter(each => @answers(each))
+    invariant every each in readings { @has_staged_faults(each, now) }
     invariant readings.size - vote.allowing(readings, now) <= polled.count(each => @is_wrong(each))
 
     if measure(source, @faults_of(source), now, edit noise) is some(time) {

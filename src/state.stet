@@ -13,7 +13,9 @@ pub type State { bench: Bench, caught_up_at: MonotonicTime, repeats: Repeats = R
   claim every method except [answer, respond] { @bench.boot == old @bench.boot }
 
   // `answer` is two such steps.
-  claim every method except [answer] { @bench.recovers_from(old @bench) }
+  claim every method except [answer] {
+    @bench.recovers_from(old @bench) and @bench.holds_over_from(old @bench)
+  }
 
 fn State.visit_tables(edit self, edit visitor: Visitor) { @repeats.visit_tables(edit visitor) }
 
