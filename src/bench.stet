@@ -10,7 +10,7 @@ import ./units { Fraction, Temperature, second }
 import ./vote { Source }
 
 // The start of the year 2200. An Int of nanoseconds runs out in 2262.
-const last_date = 7_258_118_400 * second
+pub const last_date = 7_258_118_400 * second
 
 pub type Bench {
   pub readonly now: Int,  // the true time

@@ -1,10 +1,11 @@
 // Reads a request, carries it out on the bench, and writes the reply. Each is one JSON object.
 import json { Json, Writer }
-import ./bench { Bench, SkipSeconds }
-import ./references { Delay, Skew }
+import ./bench { Bench, SkipSeconds, last_date }
+import ./references { Delay, Faults, Skew }
 import ./replies { says_error, says_ok, tells_answer, tells_time }
 import ./selector { Refusal, is_right_answer }
 import ./servo { Stamp }
+import ./units { second }
 import ./vote { Source }
 
 type Command =
@@ -66,15 +67,45 @@ pub fn answer(edit bench: Bench, request: Request) -> Text {
   }
 }
 
-// What a poll, an order or a restart has to tell its caller, and do to the bench.
+// What a request has to tell its caller, and do to the bench.
 pub spec fn is_right_reply(reply: [u8], request: Request, before: Bench, after: Bench) -> Bool {
-  match request {
+  is_staged = every source: Source {
+    after.references.faults_of(source)
+      == faults_after(request, source, before.references.faults_of(source))
+  }
+
+  is_staged and match request {
     :valid(id, :time) => answers_poll(reply, id, before, after)
     :valid(id, :follow(target)) => answers_order(reply, id, target.source, before, after)
     :valid(id, :auto) => says_ok(reply, id) and after.appliance.selector.ordered is none
     :valid(id, :restart) => says_ok(reply, id) and after.boot == before.boot + 1
-    else => true
+    :valid(id, :skip(skip)) => answers_skip(reply, id, skip.seconds, before, after)
+    :valid(id, :temperature(room)) =>
+      says_ok(reply, id) and after.oscillator.room == 10 * room.celsius
+    :valid(id, :skew(_) | :delay(_) | :remove(_) | :reconnect(_)) => says_ok(reply, id)
+    :valid(_, :status) | :bad(_, _) => identical(after, before)
   }
+}
+
+// A reference's faults change as they're asked to, and in no other way.
+spec fn faults_after(request: Request, source: Source, before: Faults) -> Faults {
+  :valid(_, command) = request else return before
+  match command {
+    :skew(skew) if skew.source == source => Faults { ..before, skew: skew.ns }
+    :delay(delay) if delay.source == source => Faults { ..before, delay: delay.ns }
+    :remove(target) if target.source == source => Faults { ..before, is_removed: true }
+    :reconnect(target) if target.source == source => Faults { ..before, is_removed: false }
+    else => before
+  }
+}
+
+spec fn answers_skip(reply: [u8], id: Int?, seconds: Int, before: Bench, after: Bench) -> Bool {
+  end = before.now + seconds * second
+  if end > last_date {
+    return says_error(reply, id, :past_last_date) and identical(after, before)
+  }
+
+  says_ok(reply, id) and after.now == end
 }
 
 spec fn answers_poll(reply: [u8], id: Int?, before: Bench, after: Bench) -> Bool {
