@@ -27,6 +27,10 @@ pub type Bench {
   claim 0 <= @now - @second_began < @oscillator.second_length()
   claim every pub method { @recovers_from(old self) and @holds_over_from(old self) }
 
+  claim every method except [follow, cancel_order, restart] {
+    @appliance.selector.ordered == old @appliance.selector.ordered
+  }
+
   // The clock votes on the references as they're staged now, and on a poll from this second.
   claim any polled_at in @second_began..=@now {
     @references.could_give(@appliance.selector.readings, polled_at)
@@ -120,6 +124,7 @@ pub fn Bench.advance(edit self, elapsed: Int) {
   end = @now + elapsed
   while end - @second_began >= @oscillator.second_length() {
     invariant old @now <= @now <= end and @references == old @references
+    invariant @appliance.selector.ordered == old @appliance.selector.ordered
     invariant @carries_on_from(old self) and @recovers_from(old self) and @holds_over_from(old self)
 
     @begin_next_second()

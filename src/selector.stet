@@ -17,6 +17,13 @@ pub type Selector {
   claim if @selected is some(reading) { majority_confirms(@readings, reading.time) }
   claim (@selected is not none) == majority_agrees(@readings)
 
+  // An order stays in force from one poll to the next.
+  claim every reading in @readings {
+    if reading.source == @ordered and majority_confirms(@readings, reading.time) {
+      @selected?.source == @ordered
+    }
+  }
+
 // A source's reading, and the readings that contradict it.
 pub data Dispute { reading: Reading, opponents: List<Reading> }
 
