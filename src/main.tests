@@ -260,6 +260,36 @@ test "a late copy of an order neither undoes a later one nor overturns a refusal
   })
 }
 
+test "a late copy of any other change doesn't undo a later one, even one with the same id" {
+  with_server(() => {
+    (first, later) = each(
+      (
+        `{"op":"skew","source":"gps","ns":9000,"id":1}`,
+        `{"op":"skew","source":"gps","ns":0,"id":1}`,
+      ),
+      (
+        `{"op":"delay","source":"gps","ns":9000,"id":1}`,
+        `{"op":"delay","source":"gps","ns":0,"id":1}`,
+      ),
+      (`{"op":"remove","source":"gps","id":1}`, `{"op":"reconnect","source":"gps","id":1}`),
+      (`{"op":"reconnect","source":"gps","id":1}`, `{"op":"remove","source":"gps","id":1}`),
+      (`{"op":"auto","id":1}`, `{"op":"follow","source":"ptp","id":1}`),
+      (`{"op":"temperature","celsius":24,"id":1}`, `{"op":"temperature","celsius":25,"id":1}`),
+    )
+
+    after_first = effect_of(first)
+    after_later = effect_of(later)
+    expect after_later != after_first and effect_of(first) == after_later
+  })
+}
+
+// The selected source and the temperature, once the crystal has had time to move a degree.
+fn effect_of(request: Str) -> (Text?, F64) {
+  expect ask(request).at("ok").bool()
+  wait(11s)
+  (source(), status().at("celsius").float())
+}
+
 test "a poll, or a change without an id, is never taken for a copy" {
   with_server(() => {
     poll = `{"op":"time","id":1}`
