@@ -2,16 +2,23 @@
 
 ## Open questions
 - **A majority of what?** The spec doesn't say. Here it's more than half of the references that
-  answer, so the clock follows a lone survivor, even a wrong one.
+  answer, so the clock follows a lone survivor, even a wrong one, and states its narrow bound.
+  Needing three of the five would put it in holdover instead.
 - **May an order break a tie?** When the references split evenly, no majority contradicts either
   side, and none confirms it. Here the order is refused, which is the safer choice.
+- **May a vague reference vote for both sides?** Here it may. If gps and galileo are both 20 µs off,
+  ntp agrees with them and with the other two. So the clock follows gps, with a bound that covers
+  both sides, and accepts an order to.
 - **Is a wider bound worth keeping rule 5 to the letter?** Here it is. Half of the references isn't
-  "most", and ntp alone counts as healthy. So with only gps and ntp answering, the bound is ntp's 50
-  to 75 µs, and not gps's 150 ns.
+  "most", and a vague or delayed one counts as right. So with only gps and ntp answering, the bound
+  is ntp's 50 to 75 µs, and not gps's 150 ns. It also grows faster in a holdover that follows.
+- **Is a late copy of an order a new order?** Here it isn't, if it has an id. It does nothing and
+  gets the first reply, which says `ok` even if the majority now contradicts the source.
 - **When is the clock out of service?** Here, only from a start or a restart until a majority first
-  agrees. However large its error bound grows, it stays in service and says so.
+  agrees at a tick. However large its error bound grows, it stays in service and says so.
 - **Who may call?** The spec has no sign-in, and a UDP sender can be forged. So the server listens
-  only on the loopback address, and any caller there may give orders and stage faults.
+  only on the loopback address, and any caller there may give orders and stage faults, or hold up
+  the others with long skips.
 
 ## Rules that must always hold
 1. While the clock is in service, every timestamp is later than the one before.

@@ -31,7 +31,7 @@ It listens on 127.0.0.1 only. With `--port 0` it picks a port and prints it. In 
 ## Protocol
 
 A request is one JSON object in one datagram, and so is its reply. A datagram gets no reply if it's
-over 1,024 bytes, or isn't a JSON object with an `op`.
+over 1,024 bytes, isn't a JSON object with an `op`, or repeats a field's name.
 
 | `op` | Fields | What it does |
 |-|-|-|
@@ -39,7 +39,7 @@ over 1,024 bytes, or isn't a JSON object with an `op`.
 | `status` | | Returns each reference's verdict and faults, the learned drift, and the simulation's true time, error and drift. |
 | `follow` | `source` | Orders a change of source. Whenever no majority confirms that source, the clock chooses for itself, and it goes back when one does. |
 | `auto` | | Cancels the order. The clock then selects the most exact reading in the largest group that agrees. |
-| `restart` | | Takes the clock out of service until a majority agrees, and then sets it in one step. |
+| `restart` | | Takes the clock out of service until a majority agrees at one of its ticks, which are a second apart, and then sets it in one step. |
 | `skew` | `source`, `ns` | Makes a reference wrong by this much, up to 10^18 either way. 0 mends it. |
 | `delay` | `source`, `ns` | Delays its answers, which makes it late and less exact by half as much. From a second up, it's silent. 0 mends it. |
 | `remove`, `reconnect` | `source` | Unplugs a reference, or plugs it back in. |
@@ -53,23 +53,26 @@ The sources are `gps` (±100 ns), `galileo` (±150 ns), `ptp` (±400 ns), `irig`
      "error_bound_ns":458,"mode":"following","source":"gps","boot":1}
 
 `mode` is `following`, or `holdover` if no majority agrees, and then `source` is null. `boot` counts
-the starts. Timestamps increase within one boot, but a restart may set the clock back.
+the starts. Timestamps increase within one boot, but a restart may set the clock back. So may a new
+run of the server, whose `boot` is 1 again.
 
 A refusal has `"ok":false` and an `error`:
 
 | `error` | Why |
 |-|-|
 | `contradicted` | A majority contradicts the ordered source. `disagreement` has a row for each opponent, such as `{"with":"ptp","offset_ns":2999849,"tolerance_ns":500}`: how far the source is ahead of it, and how much their errors could explain. |
-| `unconfirmed` | No majority confirms or contradicts it, as in a tie. This has a `disagreement` too. |
+| `unconfirmed` | No majority confirms or contradicts it, as in a tie. This has a `disagreement` too, which is empty if the others only contradict each other. |
 | `silent` | The ordered source isn't answering. |
 | `out_of_service` | The clock has restarted, and hasn't been set yet. |
 | `past_last_date` | The skip would go past the start of 2200. |
 | `bad_request` | `detail` says what's wrong. |
 
 A request may have an integer `id`, which its reply repeats. Give each change a new one, and it's
-safe to send again: for a minute, the same bytes from the same socket get the first reply and do
-nothing. The server remembers the last 10,000 of those. `time` and `status` are always answered
-afresh. UDP can reorder replies, so use ids to put timestamps in the order that you asked for them.
+safe to send again: for a minute, the same bytes from the same address and port get the first reply
+and do nothing. A new socket may be given the port of one that has just closed, so start each
+caller's ids at a random number. The server remembers the last 10,000 changes, from all callers.
+`time` and `status` are always answered afresh. UDP can reorder replies, so use ids to put
+timestamps in the order that you asked for them.
 
 ## What's proved, and what's only tested
 
@@ -78,13 +81,18 @@ Proved, for any run of requests, from a parsed request to the JSON that's sent b
   clock has been set, and is never answered from memory.
 - Only a `restart` request replaces the appliance, and then `boot` rises by one.
 - From one reply to a later one in the same boot, the error bound doesn't shrink, unless a majority
-  agreed at one of the clock's ticks between them. So a tie counts as having no reference.
+  agreed at one of the clock's ticks between them. So a tie counts as having no reference. None
+  agrees while no reference answers.
+- A fault, a temperature or a skip is staged as it was asked for, unless it's a remembered copy. From
+  then on, the clock votes on one reading from each reference that answers, with its skew and delay.
 - The selected source is one of a majority that agree, and never one that a majority contradicts.
   There's none just when no majority agrees, and a poll's `mode` and `source` say so.
 - An order is carried out just when its source is one of such a majority. Any other is refused with
   the right `error`, and changes nothing. A `disagreement` names exactly the readings that
   contradict the source, each with its offset and tolerance. The exception is a remembered copy of
   an order, which does nothing and gets the remembered reply.
+- Until an order is replaced, canceled or lost in a restart, the clock follows that source whenever
+  a majority confirms it.
 - The true time is within the stated bound, unless time has passed while more than half of the
   answering references were skewed. It's within it again after a restart, or after three minutes in
   which more than half of them have no skew, whatever their delays and the temperature do.
@@ -93,8 +101,8 @@ Proved, for any run of requests, from a parsed request to the JSON that's sent b
 Where the proofs stop:
 - They're about this simulation. The true time is the bench's, and the drift and noise are those of
   its oscillator and references.
-- A majority is that of the clock's latest poll. That it polls again at once after a fault is only
-  tested.
+- The claims take the poll's timeout, the last date and each source's accuracy from the code. That
+  those have the values above is only tested.
 - They say what a reply holds if one is sent, and not that one is. They trust Stet's `shared_state`
   to keep the state from one request to the next.
 
@@ -103,10 +111,9 @@ never a wrong answer.
 
 Only tested:
 - Reading a request, the names of a reply's fields, and how `time` spells the date in `time_ns`.
-- The replies to `status` and to a bad request, and that a fault, a temperature or a skip is staged
-  as it was asked for.
-- That the bound is small, how closely the clock follows its source, how evenly timestamps advance
-  between ticks, and which source it prefers, including one that it was ordered to earlier.
+- The replies to `status` and to a bad request.
+- That the bound is small, how closely the clock follows its source and learns its drift, how evenly
+  timestamps advance between ticks, and which source it prefers when it chooses for itself.
 - That the bench keeps up with real time, which datagrams are remembered and for how long, and
   callers who act at once.
 
