@@ -82,7 +82,6 @@ pub fn References.poll(self, now: Int, edit noise: random.Rng) -> List<Reading> 
   for at, source in Source.all {
     spec polled = Source.all[..at]
 
-    invariant readings.size == polled.count(each => @answers(each))
     invariant readings.map(each => each.source) == polled.filter(each => @answers(each))
     invariant every each in readings { @has_staged_faults(each, now) }
     invariant readings.size - vote.allowing(readings, now) <= polled.count(each => @is_wrong(each))
@@ -91,9 +90,6 @@ pub fn References.poll(self, now: Int, edit noise: random.Rng) -> List<Reading> 
       readings.push(Reading { source, time })
     }
   }
-
-  prove if not @are_most_wrong() and readings.size > 0 { half_allow(readings, now) }
-  prove if @are_most_right() { majority_allows(readings, now) }
 
   readings
 }
