@@ -111,7 +111,8 @@ never a wrong answer.
 
 Only tested:
 - Reading a request, the names of a reply's fields, and how `time` spells the date in `time_ns`.
-- The replies to `status` and to a bad request.
+- The replies to `status` and to a bad request, and that a delay makes a reading late as well as
+  less exact.
 - That the bound is small, how closely the clock follows its source and learns its drift, how evenly
   timestamps advance between ticks, and which source it prefers when it chooses for itself.
 - That the bench keeps up with real time, which datagrams are remembered and for how long, and
