@@ -1,24 +1,9 @@
 # Notes
 
 ## Open questions
-- **A majority of what?** The spec doesn't say. Here it's more than half of the references that
-  answer, so the clock follows a lone survivor, even a wrong one, and states its narrow bound.
-  Needing three of the five would put it in holdover instead.
-- **May an order break a tie?** When the references split evenly, no majority contradicts either
-  side, and none confirms it. Here the order is refused, which is the safer choice.
-- **May a vague reference vote for both sides?** Here it may. If gps and galileo are both 20 µs off,
-  ntp agrees with them and with the other two. So the clock follows gps, with a bound that covers
-  both sides, and accepts an order to.
-- **Is a wider bound worth keeping rule 5 to the letter?** Here it is. Half of the references isn't
-  "most", and a vague or delayed one counts as right. So with only gps and ntp answering, the bound
-  is ntp's 50 to 75 µs, and not gps's 150 ns. It also grows faster in a holdover that follows.
-- **Is a late copy of an order a new order?** Here it isn't, if it has an id. It does nothing and
-  gets the first reply, which says `ok` even if the majority now contradicts the source.
-- **When is the clock out of service?** Here, only from a start or a restart until a majority first
-  agrees at a tick. However large its error bound grows, it stays in service and says so.
-- **Who may call?** The spec has no sign-in, and a UDP sender can be forged. So the server listens
-  only on the loopback address, and any caller there may give orders and stage faults, or hold up
-  the others with long skips.
+- **Which of an NTP reply's timestamps does rule 8 cover?** The ticket says "every timestamp". Here
+  that's receive and transmit, since the reference timestamp is in the past and the origin is the
+  client's. A refusal has neither, so its dispersion of all ones isn't one that later ones must reach.
 
 ## Rules that must always hold
 1. While the clock is in service, every timestamp is later than the one before.
@@ -30,8 +15,30 @@
    wrong. Three minutes in which most are right make up for that, even if they're delayed.
 6. The clock never jumps while it's in service. It corrects by about half a millisecond a second at
    most.
+7. An NTP reply never makes the clock look better than it is. One with leap 0 comes only from a clock
+   that's in service and within the limit, and its dispersion is at least the error bound.
+8. Both ports show one clock. Within a boot, every timestamp is later than all given before it on
+   either port, allowing for NTP's wrap, and without a reference the dispersion beside it never
+   shrinks.
+9. Nothing sent to the NTP port can give an order or stage a fault.
+10. While most answering references have no fault, the time that they agree on is never vaguer than
+    ntp's reading.
 
 ## Other rules
+- A majority is more than half of the references that answer. So the clock follows a lone survivor,
+  even a wrong one, and states its narrow bound.
+- An order can't break a tie. When the references split evenly, it's refused.
+- A vague reference may vote for both sides. If gps and galileo are both 20 µs off, ntp agrees with
+  them and with the other two. So the clock follows gps, with a bound that covers both sides, and
+  accepts an order to.
+- In rule 5, half of the references isn't "most", and a vague or delayed one counts as right. So with
+  only gps and ntp answering, the bound is ntp's 50 to 75 µs, and not gps's 150 ns.
+- A late copy of an order with an id isn't a new order. It does nothing and gets the first reply,
+  which says `ok` even if the majority now contradicts the source.
+- The clock is out of service only from a start or a restart until a majority first agrees at a tick.
+  However large its error bound grows, it stays in service and says so.
+- The server listens only on the loopback address. Any caller of the JSON port may give orders and
+  stage faults, or hold up the others, NTP clients too, with long skips.
 - Two readings contradict each other when their error ranges don't overlap, so a skew that's
   smaller than the other references' errors goes unnoticed.
 - A reference's own vote counts toward the majority that confirms it.
@@ -49,5 +56,9 @@
   it keeps an earlier, sharper measurement, unless that's contradicted.
 - In holdover the clock keeps cancelling its learned drift, but stops any correction in progress.
   That's the drift that `status` shows, with an error that covers all that the bound allows for.
-- A restart forgets the order and the learned drift. Staged faults and the temperature stay.
+- A restart forgets the order and the learned drift. Staged faults, the temperature, the NTP limit and
+  the count of NTP requests stay.
+- An NTP reply's receive and transmit timestamps are read in the same instant, so they're a
+  nanosecond apart. The limit is compared with the transmit timestamp's bound.
+- The NTP port can't be the JSON port. If either can't be opened, neither line is printed.
 - Nothing is saved. The true time starts from the machine's date, and ignores later changes to it.
