@@ -96,6 +96,8 @@ Proved, for any run of requests, from a parsed request to the JSON that's sent b
 - The true time is within the stated bound, unless time has passed while more than half of the
   answering references were skewed. It's within it again after a restart, or after three minutes in
   which more than half of them have no skew, whatever their delays and the temperature do.
+- While more than half of the answering references have no fault, they agree on a time, and it's no
+  vaguer than a healthy ntp's reading.
 - From tick to tick, the clock gains or loses at most 1 part in 1,900 of the true time.
 
 Where the proofs stop:

@@ -34,6 +34,8 @@ spec fn References.is_wrong(self, source: Source) -> Bool {
   @answers(source) and @faults_of(source).skew != 0
 }
 
+spec fn References.is_healthy(self, source: Source) -> Bool { @faults_of(source) == Faults {} }
+
 // "Most" is of those that answer.
 pub spec fn References.are_most_wrong(self) -> Bool {
   2 * Source.all.count(source => @is_wrong(source)) > Source.all.count(source => @answers(source))
@@ -41,6 +43,10 @@ pub spec fn References.are_most_wrong(self) -> Bool {
 
 pub spec fn References.are_most_right(self) -> Bool {
   2 * Source.all.count(source => @is_wrong(source)) < Source.all.count(source => @answers(source))
+}
+
+spec fn References.are_most_healthy(self) -> Bool {
+  2 * Source.all.count(source => @is_healthy(source)) > Source.all.count(source => @answers(source))
 }
 
 pub spec fn References.are_all_silent(self) -> Bool {
@@ -78,6 +84,11 @@ pub fn References.poll(self, now: Int, edit noise: random.Rng) -> List<Reading> 
 
   claim if @are_most_right() { vote.agreed_time(result) is not none }
 
+  // While most have no fault, the time that they agree on is no vaguer than ntp's reading.
+  claim if @are_most_healthy() {
+    vote.agreed_time(result) is some(agreed) and agreed.high - agreed.low <= 2 * Source.ntp.accuracy
+  }
+
   var readings = List<Reading>()
   for at, source in Source.all {
     spec polled = Source.all[..at]
@@ -85,10 +96,23 @@ pub fn References.poll(self, now: Int, edit noise: random.Rng) -> List<Reading> 
     invariant readings.map(each => each.source) == polled.filter(each => @answers(each))
     invariant every each in readings { @has_staged_faults(each, now) }
     invariant readings.size - vote.allowing(readings, now) <= polled.count(each => @is_wrong(each))
+    invariant readings.count(each => @is_healthy(each.source))
+      == polled.count(each => @is_healthy(each))
+    invariant every each in readings {
+      Int(each.source) < at
+        and if @is_healthy(each.source) { is_accurate(each.time, each.source, now) } else { true }
+    }
+
+    invariant @are_healthy_ones_close(readings)
 
     if measure(source, @faults_of(source), now, edit noise) is some(time) {
       readings.push(Reading { source, time })
     }
+  }
+
+  proof if @are_most_healthy() and vote.agreed_time(readings) is some(agreed) {
+    a_healthy_reading_allows(self, readings, agreed.low)
+    a_healthy_reading_allows(self, readings, agreed.high)
   }
 
   readings
@@ -100,8 +124,35 @@ pub fn References.poll(self, now: Int, edit noise: random.Rng) -> List<Reading> 
 fn measure(source: Source, faults: Faults, now: Int, edit noise: random.Rng) -> Span? {
   claim (result is none) == (faults.is_removed or faults.delay >= poll_timeout)
   claim if result is some(time) { time.low <= now + faults.skew <= time.high }
+  claim if faults == Faults {} { result is some(time) and is_accurate(time, source, now) }
 
   if faults.is_removed or faults.delay >= poll_timeout { return none }
   told = now + faults.skew + noise.between(-source.accuracy / 2, source.accuracy / 2)
   Span { low: told - source.accuracy - faults.delay, high: told + source.accuracy }
+}
+
+// The rest of this file proves that a healthy majority keeps the agreed time narrow: each of its
+// ends lies in a healthy reading, and those are all close together.
+
+spec fn is_accurate(time: Span, source: Source, now: Int) -> Bool {
+  time.high - time.low == 2 * source.accuracy
+    and 2 * (time.low + source.accuracy - now).abs() <= source.accuracy
+}
+
+spec fn References.are_healthy_ones_close(self, readings: [Reading]) -> Bool {
+  every a in readings {
+    every b in readings {
+      if @is_healthy(a.source) and @is_healthy(b.source) {
+        b.time.high - a.time.low <= 2 * Source.ntp.accuracy
+      }
+    }
+  }
+}
+
+proof fn a_healthy_reading_allows(references: References, readings: [Reading], instant: Int) {
+  require 2 * readings.count(each => references.is_healthy(each.source)) > readings.size
+  require half_allow(readings, instant)
+  claim any each in readings {
+    references.is_healthy(each.source) and each.time.low <= instant <= each.time.high
+  }
 }

@@ -4,7 +4,7 @@ import json
 import ./bench { Bench }
 import ./datasheet
 import ./protocol
-import ./references { Delay, Skew }
+import ./references { Delay, Faults, Skew }
 import ./servo { Stamp }
 import ./span { Span }
 import ./units { Temperature, microsecond, millisecond, second }
@@ -145,11 +145,20 @@ fn staged_error(bench: Bench, source: Source) -> Int {
   source.accuracy + bench.references.faults_of(source).delay.ceil_div(2)
 }
 
-fn is_majority_wrong(bench: Bench) -> Bool {
-  answering = Source.all
+fn faults_of_answering(bench: Bench) -> List<Faults> {
+  Source.all
     .map(source => bench.references.faults_of(source))
     .filter(faults => not faults.is_removed and faults.delay < second)
+}
+
+fn is_majority_wrong(bench: Bench) -> Bool {
+  answering = faults_of_answering(bench)
   2 * answering.count(faults => faults.skew != 0) > answering.size
+}
+
+fn is_majority_healthy(bench: Bench) -> Bool {
+  answering = faults_of_answering(bench)
+  2 * answering.count(faults => faults == Faults {}) > answering.size
 }
 
 data Seen { stamp: Stamp, true_time: Int, boot: Int }
@@ -162,6 +171,10 @@ fn Watcher.check(edit self, edit bench: Bench, had_no_reference: Bool) {
   selector = bench.appliance.selector
   expect (selector.selected is not none) == has_reference(bench)
   if selector.selected is some(reading) { expect is_in_a_majority(reading, selector.readings) }
+  if is_majority_healthy(bench) {
+    expect vote.agreed_time(selector.readings) is some(agreed)
+      and agreed.error() <= 50 * microsecond
+  }
 
   stamp = bench.stamp() else return
   if not @was_misled { expect (stamp.time - bench.now).abs() <= stamp.error_bound }
