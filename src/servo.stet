@@ -25,8 +25,9 @@ pub spec fn Stamp.covers(self, true_time: Int) -> Bool { (@time - true_time).abs
 
 pub type Servo {
   pub readonly dial: Dial,
-  pub readonly truth: Span,  // the true time when the oscillator's current second began
-  pub readonly drift: Span,  // what the oscillator gains during that second
+  pub readonly truth: Span,    // the true time when the oscillator's current second began
+  pub readonly drift: Span,    // what the oscillator gains during that second
+  pub readonly last_fix: Int,  // the time shown at the last tick that had a fix
   learner: Learner,
 
   // The largest error bound that has been stated since the last fix.
@@ -42,7 +43,13 @@ pub fn Servo.new(fix: Fix, temperature: Temperature) -> Servo {
 
   learner = Learner(fix.agreed, temperature)
   dial = Dial(fix.target.middle())
-  Servo { dial, truth: fix.agreed, drift: learner.drift_at(temperature), learner }
+  Servo {
+    dial,
+    truth: fix.agreed,
+    drift: learner.drift_at(temperature),
+    last_fix: dial.start,
+    learner,
+  }
 }
 
 // Begins the oscillator's next second.
@@ -88,6 +95,7 @@ pub fn Servo.tick(edit self, fix: Fix?, temperature: Temperature) {
     offset = target.middle() - @dial.end()
     correction = (offset / settling_seconds).clamp(-max_correction, max_correction)
     @truth = agreed
+    @last_fix = @dial.end()
     @stated_bound = 0
   } else {
     @truth = predicted

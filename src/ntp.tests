@@ -1,0 +1,60 @@
+import ./ntp_client { Heard, ntp_request, ntp_time, refusal_hex }
+import ./units { millisecond, second }
+
+const noon = 1_800_000_000 * second
+
+fn poll(edit bench: Bench) -> Heard {
+  request = ntp_packet.parse(ntp_request()) else panic("it's a request")
+  Heard(answer(edit bench, request))
+}
+
+fn remove_all(edit bench: Bench) {
+  for source in Source.all { bench.stage(source, :remove) }
+}
+
+test "a reply names the selected source, and is a stratum below ntp" {
+  (source, id, stratum) = each(
+    (Source.gps, "GPS\0", 1),
+    (Source.galileo, "GAL\0", 1),
+    (Source.ptp, "PTP\0", 1),
+    (Source.irig, "IRIG", 1),
+    (Source.ntp, "NTP\0", 2),
+  )
+
+  var bench = Bench(noon)
+  expect bench.follow(source) is none
+  heard = poll(edit bench)
+  expect heard.leap == 0 and heard.id == id and heard.stratum == stratum
+}
+
+test "the reference timestamp is the clock's time at its last tick with a majority" {
+  var bench = Bench(noon)
+  first = poll(edit bench)
+  expect first.reference == first.receive
+
+  bench.advance(10_500 * millisecond)
+  following = poll(edit bench)
+  expect following.reference == bench.appliance.servo.map(servo => ntp_time(servo.dial.start))
+
+  // A majority that comes and goes between two ticks doesn't count.
+  remove_all(edit bench)
+  bench.advance(5 * second)
+  bench.stage(:gps, :reconnect)
+  expect poll(edit bench).reference == following.reference
+
+  // Nor does a tie.
+  bench.stage(:gps, :skew(millisecond))
+  bench.stage(:ptp, :reconnect)
+  bench.advance(5 * second)
+  tied = poll(edit bench)
+  expect tied.id == "HOLD" and tied.stratum == 1 and tied.reference == following.reference
+}
+
+test "after a restart, a poll is refused until the clock is set, though it has a source" {
+  var bench = Bench(noon)
+  bench.restart()
+  expect poll(edit bench).hex == refusal_hex("INIT")
+
+  bench.advance(second)
+  expect poll(edit bench).leap == 0
+}
