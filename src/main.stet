@@ -1,4 +1,4 @@
-// master-clock --port PORT
+// master-clock --port PORT [--ntp-port PORT]
 //
 // A UDP server that plays a precision clock. README.md describes its protocol.
 //
@@ -8,10 +8,12 @@
 import cli
 import io
 import net { LocalPort }
+import semaphore
 import serving
 import shared_state
 import tasks
 import ./bench
+import ./ntp_packet
 import ./protocol
 import ./repeats { Datagram }
 import ./state { Shared }
@@ -20,8 +22,13 @@ const host: Host = "127.0.0.1"
 const max_request_size = 1024
 
 data Options is cli.Cli {
-  port: net.Port,  // where to listen, on this machine, or 0 for any free port
+  port: net.Port,       // where to listen, on this machine, or 0 for any free port
+  ntp_port: net.Port?,  // where to answer NTP clients too, or 0 for any free port
 }
+
+// The two ports take turns to make a reply and send it, so that timestamps are sent in the order in
+// which they were made.
+shared port Turn = semaphore.Semaphore
 
 // A caller gets only the reply that was just made for its own datagram.
 claim before Udp.reply(_, to, bytes) inside handle_datagram {
@@ -38,15 +45,24 @@ claim never uses bench.Bench.new except [state.new]
 claim never uses bench.Bench.restart except [state.State.respond]
 
 fn main() -> u8 {
-  Options { port } = cli.read<Options>("master-clock") catch e { return cli.report(e) }
+  Options { port, ntp_port } = cli.read<Options>("master-clock") catch e { return cli.report(e) }
   _serving = serving.begin()
   socket = net.listen_udp(host, port) catch e { return io.report(1, "master-clock: {e}") }
-  bound_port = LocalPort.of_socket(socket) else panic("an open UDP socket has a port")
-  with Shared = state.new() {
-    Console.line("listening on 127.0.0.1:{bound_port}")
-    was_told_to_stop = tasks.cancel_when(() => serve(socket), tick_until_told_to_stop)
+  var ntp_socket: net.Socket? = none
+  if ntp_port is some(wanted) {
+    ntp_socket = net.listen_udp(host, wanted) catch e { return io.report(1, "master-clock: {e}") }
+  }
+
+  with Shared = state.new(), Turn = semaphore.Semaphore.new(1) {
+    Console.line("listening on 127.0.0.1:{port_of(socket)}")
+    if ntp_socket is some(open) { Console.line("ntp listening on 127.0.0.1:{port_of(open)}") }
+    was_told_to_stop = tasks.cancel_when(() => serve(socket, ntp_socket), tick_until_told_to_stop)
     if was_told_to_stop { 0 } else { io.report(1, "master-clock: the socket failed") }
   }
+}
+
+fn port_of(socket: net.Socket) -> Int {
+  LocalPort.of_socket(socket) else panic("an open UDP socket has a port")
 }
 
 // Each request brings the bench up to date. This keeps that quick after a long silence.
@@ -57,16 +73,28 @@ fn tick_until_told_to_stop() {
   }
 }
 
-// Returns true if it was canceled, and false if the socket failed. There's only one worker, so that
-// timestamps are sent in the order in which they were made.
-fn serve(socket: net.Socket) -> Bool {
+// Returns true if it was canceled, and false if a socket failed.
+fn serve(socket: net.Socket, ntp_socket: net.Socket?) -> Bool {
+  if ntp_socket is some(open) {
+    tasks.cancel_when(
+      () => serve_port(socket, handle_datagram),
+      () => serve_port(open, handle_ntp_datagram),
+    )
+  } else {
+    serve_port(socket, handle_datagram)
+  }
+
+  tasks.is_canceled()
+}
+
+fn serve_port(socket: net.Socket, handle: concurrent fn(net.Socket, Datagram)) {
   tasks.workers<Datagram>(
     max_tasks: 1,
     limits: tasks.request_limits,
     () => next_datagram(socket),
-    datagram => handle_datagram(socket, datagram),
+    // The wait for a turn fails only when the server is stopping.
+    datagram => semaphore.with_permit(Turn, () => handle(socket, datagram)) catch _ {},
   )
-  tasks.is_canceled()
 }
 
 fn next_datagram(socket: net.Socket) -> tasks.Next<Datagram> {
@@ -86,4 +114,10 @@ fn handle_datagram(socket: net.Socket, datagram: Datagram) {
 
   // If the reply is lost, the caller asks again.
   _ = Udp.reply(socket, datagram.sender, "{reply}\n")
+}
+
+fn handle_ntp_datagram(socket: net.Socket, datagram: Datagram) {
+  request = ntp_packet.parse(datagram.bytes) else return
+  reply = shared_state.change(Shared, (state, _) => state.answer_ntp(Clock.monotonic(), request))
+  _ = Udp.reply(socket, datagram.sender, reply)
 }

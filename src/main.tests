@@ -2,6 +2,7 @@
 import json
 import tasks
 import server/scenarios { checkpoint, move_clock, send_sigterm, udp_connect_to, wait, write_bytes }
+import ./ntp_client { Heard, ntp_request, ntp_time, refusal_hex }
 import ./units { millisecond, second }
 
 with scenarios
@@ -332,6 +333,113 @@ test "a datagram that isn't a request gets no reply" {
 
 test "the server stops promptly when it's told to" {
   with_server(() => {
+    since = checkpoint()
+    send_sigterm()
+    expect since.exit_codes() == [0] and checkpoint().at - since.at < 1000
+  })
+}
+
+fn with_ntp_server(scene: fn()) {
+  scenarios.run(main, settings: ["--port", "8090", "--ntp-port", "8123"], scene)
+}
+
+// Returns the reply, or no bytes if none comes.
+fn send_ntp(datagram: [u8], client: Str = "client") -> List<u8> {
+  udp_connect_to(client, 8123)
+  write_bytes(client, datagram, 100ms).bytes()
+}
+
+fn poll_ntp(client: Str = "client") -> Heard { Heard(send_ntp(ntp_request(), client)) }
+
+fn skip_ahead(seconds: Int) {
+  order(json.object().text("op", "skip").int("seconds", seconds).finish())
+}
+
+const all_sources: [Str; 5] = ["gps", "galileo", "ptp", "irig", "ntp"]
+
+test "an NTP client is told the time, in its own version" {
+  with_ntp_server(() => {
+    skip_ahead(600)
+    heard = poll_ntp()
+    expect heard.hex.starts_with("240106ec000000000000000147505300")
+    expect heard.hex[48..64] == "0102030405060708"
+    expect heard.reference <= heard.receive < heard.transmit
+
+    expect send_ntp(ntp_request(0x1B))[0] == 0x1C
+    for extra in [20, 976] {
+      expect Heard(send_ntp(ntp_request(0xE3) + List.filled(extra, u8(7)))).hex.starts_with("24")
+    }
+  })
+}
+
+test "a datagram that isn't an NTP request gets no reply there, and changes nothing" {
+  with_ntp_server(() => {
+    expect send_ntp(ntp_request()[..47]) == []
+    expect send_ntp(ntp_request() + List.filled(977, u8(0))) == []
+    for first_byte in [u8(0x24), 0x26, 0x13] { expect send_ntp(ntp_request(first_byte)) == [] }
+    expect send_ntp(`{"op":"restart"}`.pad_end(48)) == []
+    expect send_ntp(send(`{"op":"time"}`)) == []
+    expect status().at("boot").int() == 1
+  })
+}
+
+test "both ports show one clock" {
+  with_ntp_server(() => {
+    var latest = 0
+    for _ in 0..20 {
+      told = ntp_time(timestamp())
+      heard = poll_ntp()
+      expect latest < told < heard.receive < heard.transmit
+      latest = heard.transmit
+    }
+  })
+}
+
+test "callers who ask at once on both ports each get different timestamps" {
+  with_ntp_server(() => {
+    stamps = simulate(only: [], () => tasks.map_index(4, i => {
+      if i % 2 == 0 { return List.filled(1, ntp_time(timestamp("caller-{i}"))) }
+      heard = poll_ntp("client-{i}")
+      [heard.receive, heard.transmit]
+    }))
+
+    expect Set.of(stamps.flat_map(each => each)).size == 6
+  })
+}
+
+test "an NTP client sees a change of source" {
+  with_ntp_server(() => {
+    skew("gps", 3 * millisecond)
+    chosen = poll_ntp()
+    expect chosen.stratum == 1 and chosen.id == "GAL\0"
+
+    order(`{"op":"follow","source":"ntp"}`)
+    ordered = poll_ntp()
+    expect ordered.stratum == 2 and ordered.id == "NTP\0"
+  })
+}
+
+test "an NTP client sees an hour of holdover" {
+  with_ntp_server(() => {
+    skip_ahead(600)
+    remove(all_sources)
+    skip_ahead(3_600)
+    heard = poll_ntp()
+    expect heard.hex.starts_with("2401") and heard.id == "HOLD" and heard.dispersion == 5
+    expect 3_600 * second < heard.transmit - heard.reference < 3_602 * second
+  })
+}
+
+test "an NTP client is refused while the clock is out of service" {
+  with_ntp_server(() => {
+    remove(all_sources)
+    order(`{"op":"restart"}`)
+    expect poll_ntp().hex == refusal_hex("INIT")
+  })
+}
+
+test "the server stops promptly with both ports open" {
+  with_ntp_server(() => {
     since = checkpoint()
     send_sigterm()
     expect since.exit_codes() == [0] and checkpoint().at - since.at < 1000

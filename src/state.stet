@@ -2,6 +2,8 @@
 // runs on a draft, so a panic fails only that request.
 import shared_state { SharedState, Visitor }
 import ./bench { Bench }
+import ./ntp
+import ./ntp_packet
 import ./protocol { Request, is_right_reply }
 import ./repeats { Datagram, Repeats }
 import ./units { microsecond }
@@ -12,8 +14,8 @@ pub type State { bench: Bench, caught_up_at: MonotonicTime, repeats: Repeats = R
   claim every method { @bench.comes_after(old @bench) }
   claim every method except [answer, respond] { @bench.boot == old @bench.boot }
 
-  // `answer` is two such steps.
-  claim every method except [answer] {
+  // Each of these two is two such steps.
+  claim every method except [answer, answer_ntp] {
     @bench.recovers_from(old @bench) and @bench.holds_over_from(old @bench)
   }
 
@@ -53,4 +55,13 @@ fn State.respond(edit self, request: Request, datagram: Datagram) -> Text {
   reply = protocol.answer(edit @bench, request)
   @repeats.remember(datagram, reply, @caught_up_at)
   reply
+}
+
+pub fn State.answer_ntp(edit self, now: MonotonicTime, request: ntp_packet.Request) -> List<u8> {
+  @catch_up(now)
+  @respond_to_ntp(request)
+}
+
+fn State.respond_to_ntp(edit self, request: ntp_packet.Request) -> List<u8> {
+  ntp.answer(edit @bench, request)
 }
