@@ -12,6 +12,9 @@ import ./vote { Source }
 // The start of the year 2200. An Int of nanoseconds runs out in 2262.
 pub const last_date = 7_258_118_400 * second
 
+// The largest error bound with which the clock tells NTP clients that it's synchronized.
+pub type NtpLimit = Int where 1 <= it <= 16 * second
+
 pub type Bench {
   pub readonly now: Int,  // the true time
   second_began: Int,      // the true time of the oscillator's last tick
@@ -20,6 +23,7 @@ pub type Bench {
   noise: random.Rng,
   pub readonly appliance: Appliance,
   pub readonly boot: Int = 1,  // how many times the appliance has started
+  pub readonly ntp_limit: NtpLimit = second,
 }
   // Only a restart replaces the appliance.
   claim every method except [restart] { @carries_on_from(old self) }
@@ -144,6 +148,8 @@ pub fn Bench.skip(edit self, seconds: SkipSeconds) -> Bool {
 }
 
 pub fn Bench.set_room(edit self, temperature: Temperature) { @oscillator.room = temperature }
+
+pub fn Bench.set_ntp_limit(edit self, limit: NtpLimit) { @ntp_limit = limit }
 
 // The clock polls at once, so that a test needn't wait for a tick to see what it makes of the
 // fault.

@@ -36,6 +36,12 @@ fn remove(sources: [Str]) {
   }
 }
 
+fn reconnect(sources: [Str]) {
+  for source in sources {
+    order(json.object().text("op", "reconnect").text("source", source).finish())
+  }
+}
+
 fn source() -> Text? { ask(`{"op":"time"}`).at("source").opt_text() }
 
 fn timestamp(caller: Str = "caller") -> Int {
@@ -315,6 +321,9 @@ test "a bad request is told what's wrong" {
       `{"op":"temperature","celsius":71}`,
       `{"op":"skip","seconds":-1}`,
       `{"op":"skip","seconds":86401}`,
+      `{"op":"ntp_limit"}`,
+      `{"op":"ntp_limit","ns":0}`,
+      `{"op":"ntp_limit","ns":16000000001}`,
     )
     expect send(request).starts_with(`{"id":null,"ok":false,"error":"bad_request","detail":`)
   })
@@ -435,6 +444,49 @@ test "an NTP client is refused while the clock is out of service" {
     remove(all_sources)
     order(`{"op":"restart"}`)
     expect poll_ntp().hex == refusal_hex("INIT")
+  })
+}
+
+test "over the limit, an NTP client is warned, and still told the time" {
+  with_ntp_server(() => {
+    skip_ahead(600)
+    remove(all_sources)
+    skip_ahead(3_600)
+    order(`{"op":"ntp_limit","ns":50000}`)
+    before = ntp_time(timestamp())
+    heard = poll_ntp()
+    expect heard.hex.starts_with("e410") and heard.id == "HOLD" and heard.dispersion == 5
+    expect before < heard.receive < heard.transmit < ntp_time(timestamp())
+
+    reconnect(all_sources)
+    skip_ahead(120)
+    expect poll_ntp().hex.starts_with("2401")
+  })
+}
+
+test "the limit starts at a second, outlasts a restart and a late copy, and needs no NTP port" {
+  with_server(() => {
+    expect status().at("ntp_limit_ns").int() == second
+    least = `{"op":"ntp_limit","ns":1,"id":1}`
+    expect ask(least).at("ok").bool() and status().at("ntp_limit_ns").int() == 1
+
+    order(`{"op":"ntp_limit","ns":16000000000}`)
+    order(`{"op":"restart"}`)
+    expect ask(least).at("ok").bool() and status().at("ntp_limit_ns").int() == 16 * second
+  })
+}
+
+test "an NTP client sees the references leap past 2036, and then the clock" {
+  with_ntp_server(() => {
+    for source in all_sources { skew(source, 400_000_000 * second) }
+    skip_ahead(2)
+    expect poll_ntp().hex.starts_with("e41006ec00000000ffffffff")
+
+    order(`{"op":"restart"}`)
+    skip_ahead(120)
+    expected = timestamp() + (2_208_988_800 - 4_294_967_296) * second
+    heard = poll_ntp()
+    expect heard.hex.starts_with("2401") and 0 < heard.transmit - expected < second / 2
   })
 }
 

@@ -17,9 +17,10 @@ fn time_reply(edit bench: Bench) -> Reply? {
   receive = try bench.stamp()
   transmit = try bench.stamp()
   source = bench.appliance.selector.selected?.source
+  is_over_limit = transmit.error_bound > bench.ntp_limit
   Reply {
-    leap: no_warning,
-    stratum: if source == :ntp { 2 } else { 1 },
+    leap: if is_over_limit { unsynchronized } else { no_warning },
+    stratum: if is_over_limit { 16 } else if source == :ntp { 2 } else { 1 },
     dispersion: dispersion(transmit.error_bound),
     reference_id: reference_id(source),
     reference: timestamp(last_fix),

@@ -1,3 +1,4 @@
+import ./bench { NtpLimit }
 import ./ntp_client { Heard, ntp_request, ntp_time, refusal_hex }
 import ./units { millisecond, second }
 
@@ -57,4 +58,19 @@ test "after a restart, a poll is refused until the clock is set, though it has a
 
   bench.advance(second)
   expect poll(edit bench).leap == 0
+}
+
+test "the limit is compared with the transmit timestamp's bound, to the nanosecond" {
+  var bench = Bench(noon)
+  expect bench.follow(each(Source.gps, Source.ntp)) is none
+  var twin = copy bench, strict = copy bench
+  receive = twin.stamp() else panic("the clock is in service")
+  transmit = twin.stamp() else panic("the clock is in service")
+  expect transmit.error_bound == receive.error_bound + 1
+
+  bench.set_ntp_limit(NtpLimit(transmit.error_bound))
+  strict.set_ntp_limit(NtpLimit(receive.error_bound))
+  within_limit = poll(edit bench)
+  expect within_limit.leap == 0
+  expect poll(edit strict).hex == "e410" + within_limit.hex[4..]
 }

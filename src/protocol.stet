@@ -1,6 +1,6 @@
 // Reads a request, carries it out on the bench, and writes the reply. Each is one JSON object.
 import json { Json, Writer }
-import ./bench { Bench, SkipSeconds, last_date }
+import ./bench { Bench, NtpLimit, SkipSeconds, last_date }
 import ./references { Delay, Faults, Skew }
 import ./replies { says_error, says_ok, tells_answer, tells_time }
 import ./selector { Refusal, is_right_answer }
@@ -20,6 +20,7 @@ type Command =
   | reconnect(Target)
   | temperature(Room)
   | skip(Skip)
+  | ntp_limit(Limit)
 
 Command is Json { tag = :member("op") }
 
@@ -29,6 +30,7 @@ data DelayBy { source: Source, ns: Delay }
 type Celsius = Int where -20 <= it <= 70
 data Room { celsius: Celsius }
 data Skip { seconds: SkipSeconds }
+data Limit { ns: NtpLimit }
 
 pub type Request = valid(id: Int?, command: Command) | bad(id: Int?, detail: Text)
 
@@ -74,7 +76,7 @@ pub spec fn is_right_reply(reply: [u8], request: Request, before: Bench, after: 
       == faults_after(request, source, before.references.faults_of(source))
   }
 
-  is_staged and match request {
+  is_staged and after.ntp_limit == ntp_limit_after(request, before.ntp_limit) and match request {
     :valid(id, :time) => answers_poll(reply, id, before, after)
     :valid(id, :follow(target)) => answers_order(reply, id, target.source, before, after)
     :valid(id, :auto) => says_ok(reply, id) and after.appliance.selector.ordered is none
@@ -83,6 +85,7 @@ pub spec fn is_right_reply(reply: [u8], request: Request, before: Bench, after: 
     :valid(id, :temperature(room)) =>
       says_ok(reply, id) and after.oscillator.room == 10 * room.celsius
     :valid(id, :skew(_) | :delay(_) | :remove(_) | :reconnect(_)) => says_ok(reply, id)
+    :valid(id, :ntp_limit(_)) => says_ok(reply, id)
     :valid(_, :status) | :bad(_, _) => identical(after, before)
   }
 }
@@ -97,6 +100,10 @@ spec fn faults_after(request: Request, source: Source, before: Faults) -> Faults
     :reconnect(target) if target.source == source => Faults { ..before, is_removed: false }
     else => before
   }
+}
+
+spec fn ntp_limit_after(request: Request, before: NtpLimit) -> NtpLimit {
+  if request is :valid(_, :ntp_limit(limit)) { limit.ns } else { before }
 }
 
 spec fn answers_skip(reply: [u8], id: Int?, seconds: Int, before: Bench, after: Bench) -> Bool {
@@ -138,6 +145,7 @@ fn run(edit bench: Bench, id: Int?, command: Command) -> Text {
     :reconnect(target) => bench.stage(target.source, :reconnect)
     :temperature(room) => bench.set_room(room.celsius * 10)
     :skip(skip) => if not bench.skip(skip.seconds) { return replies.refusal(id, :past_last_date) }
+    :ntp_limit(limit) => bench.set_ntp_limit(limit.ns)
   }
 
   replies.success(id)
@@ -173,6 +181,7 @@ fn status_reply(id: Int?, bench: Bench) -> Text {
     .text("true_time", replies.date_text(bench.now))
     .int("true_error_ns", bench.true_error())
     .int("true_drift_ppb", bench.oscillator.drift())
+    .int("ntp_limit_ns", bench.ntp_limit)
     .json_list("references", Source.all.map(source => reference_status(bench, source).finish_raw()))
     .finish()
 }
