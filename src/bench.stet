@@ -1,4 +1,5 @@
 // The test bench: the clock, and the simulated world around it. Only the bench knows the true time.
+import json { Json }
 import random
 import ./appliance { Appliance }
 import ./datasheet
@@ -15,6 +16,11 @@ pub const last_date = 7_258_118_400 * second
 // The largest error bound with which the clock tells NTP clients that it's synchronized.
 pub type NtpLimit = Int where 1 <= it <= 16 * second
 
+// What a test has staged on the NTP port. It has nothing to do with the reference called ntp.
+pub type NtpFault = mended | silent | rate | deny
+
+NtpFault is Json { mended as "none" }
+
 pub type Bench {
   pub readonly now: Int,  // the true time
   second_began: Int,      // the true time of the oscillator's last tick
@@ -24,6 +30,8 @@ pub type Bench {
   pub readonly appliance: Appliance,
   pub readonly boot: Int = 1,  // how many times the appliance has started
   pub readonly ntp_limit: NtpLimit = second,
+  pub readonly ntp_fault: NtpFault = :mended,
+  pub readonly ntp_requests: Int = 0,  // answered or not
 }
   // Only a restart replaces the appliance.
   claim every method except [restart] { @carries_on_from(old self) }
@@ -150,6 +158,10 @@ pub fn Bench.skip(edit self, seconds: SkipSeconds) -> Bool {
 pub fn Bench.set_room(edit self, temperature: Temperature) { @oscillator.room = temperature }
 
 pub fn Bench.set_ntp_limit(edit self, limit: NtpLimit) { @ntp_limit = limit }
+
+pub fn Bench.stage_ntp_fault(edit self, fault: NtpFault) { @ntp_fault = fault }
+
+pub fn Bench.count_ntp_request(edit self) { @ntp_requests += 1 }
 
 // The clock polls at once, so that a test needn't wait for a tick to see what it makes of the
 // fault.

@@ -119,5 +119,6 @@ fn handle_datagram(socket: net.Socket, datagram: Datagram) {
 fn handle_ntp_datagram(socket: net.Socket, datagram: Datagram) {
   request = ntp_packet.parse(datagram.bytes) else return
   reply = shared_state.change(Shared, (state, _) => state.answer_ntp(Clock.monotonic(), request))
+    else return
   _ = Udp.reply(socket, datagram.sender, reply)
 }

@@ -321,6 +321,9 @@ test "a bad request is told what's wrong" {
       `{"op":"temperature","celsius":71}`,
       `{"op":"skip","seconds":-1}`,
       `{"op":"skip","seconds":86401}`,
+      `{"op":"ntp_fault"}`,
+      `{"op":"ntp_fault","fault":"slow"}`,
+      `{"op":"ntp_fault","fault":"mended"}`,
       `{"op":"ntp_limit"}`,
       `{"op":"ntp_limit","ns":0}`,
       `{"op":"ntp_limit","ns":16000000001}`,
@@ -383,12 +386,16 @@ test "an NTP client is told the time, in its own version" {
 
 test "a datagram that isn't an NTP request gets no reply there, and changes nothing" {
   with_ntp_server(() => {
+    for _ in 0..3 { _ = poll_ntp() }
     expect send_ntp(ntp_request()[..47]) == []
     expect send_ntp(ntp_request() + List.filled(977, u8(0))) == []
     for first_byte in [u8(0x24), 0x26, 0x13] { expect send_ntp(ntp_request(first_byte)) == [] }
     expect send_ntp(`{"op":"restart"}`.pad_end(48)) == []
     expect send_ntp(send(`{"op":"time"}`)) == []
-    expect status().at("boot").int() == 1
+
+    after = status()
+    expect after.at("boot").int() == 1 and after.at("ntp_requests").int() == 3
+    expect after.at("ntp_fault").text() == "none" and after.at("ntp_limit_ns").int() == second
   })
 }
 
@@ -444,6 +451,10 @@ test "an NTP client is refused while the clock is out of service" {
     remove(all_sources)
     order(`{"op":"restart"}`)
     expect poll_ntp().hex == refusal_hex("INIT")
+
+    // A staged fault comes first.
+    order(`{"op":"ntp_fault","fault":"deny"}`)
+    expect poll_ntp().hex == refusal_hex("DENY")
   })
 }
 
@@ -487,6 +498,34 @@ test "an NTP client sees the references leap past 2036, and then the clock" {
     expected = timestamp() + (2_208_988_800 - 4_294_967_296) * second
     heard = poll_ntp()
     expect heard.hex.starts_with("2401") and 0 < heard.transmit - expected < second / 2
+  })
+}
+
+test "a test can refuse NTP clients or ignore them, and counts their requests all the same" {
+  with_ntp_server(() => {
+    order(`{"op":"ntp_fault","fault":"rate"}`)
+    expect poll_ntp().hex == refusal_hex("RATE") and status().at("ntp_requests").int() == 1
+
+    order(`{"op":"ntp_fault","fault":"silent"}`)
+    expect send_ntp(ntp_request()) == [] and status().at("ntp_requests").int() == 2
+    expect ask(`{"op":"time"}`).at("ok").bool() and verdicts()[4] == "confirmed"
+
+    order(`{"op":"ntp_fault","fault":"none"}`)
+    expect poll_ntp().hex.starts_with("2401")
+
+    order(`{"op":"restart"}`)
+    expect status().at("ntp_requests").int() == 3
+  })
+}
+
+test "an NTP fault outlasts a restart and a late copy, and needs no NTP port" {
+  with_server(() => {
+    first = `{"op":"ntp_fault","fault":"silent","id":1}`
+    expect ask(first).at("ok").bool() and status().at("ntp_fault").text() == "silent"
+
+    order(`{"op":"ntp_fault","fault":"deny"}`)
+    order(`{"op":"restart"}`)
+    expect ask(first).at("ok").bool() and status().at("ntp_fault").text() == "deny"
   })
 }
 

@@ -6,8 +6,16 @@ import ./vote { Source }
 const no_warning = 0
 const unsynchronized = 3
 
-pub fn answer(edit bench: Bench, request: Request) -> List<u8> {
-  reply = time_reply(edit bench) else refusal("INIT")
+// Returns none if the client should hear nothing.
+pub fn answer(edit bench: Bench, request: Request) -> List<u8>? {
+  bench.count_ntp_request()
+  reply = match bench.ntp_fault {
+    :silent => return none
+    :rate => refusal("RATE")
+    :deny => refusal("DENY")
+    :mended => time_reply(edit bench) else refusal("INIT")
+  }
+
   ntp_packet.encode(reply, request)
 }
 

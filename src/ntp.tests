@@ -6,7 +6,7 @@ const noon = 1_800_000_000 * second
 
 fn poll(edit bench: Bench) -> Heard {
   request = ntp_packet.parse(ntp_request()) else panic("it's a request")
-  Heard(answer(edit bench, request))
+  Heard(answer(edit bench, request) else panic("no silence was staged"))
 }
 
 fn remove_all(edit bench: Bench) {

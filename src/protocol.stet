@@ -1,6 +1,6 @@
 // Reads a request, carries it out on the bench, and writes the reply. Each is one JSON object.
 import json { Json, Writer }
-import ./bench { Bench, NtpLimit, SkipSeconds, last_date }
+import ./bench { Bench, NtpFault, NtpLimit, SkipSeconds, last_date }
 import ./references { Delay, Faults, Skew }
 import ./replies { says_error, says_ok, tells_answer, tells_time }
 import ./selector { Refusal, is_right_answer }
@@ -21,6 +21,7 @@ type Command =
   | temperature(Room)
   | skip(Skip)
   | ntp_limit(Limit)
+  | ntp_fault(Staged)
 
 Command is Json { tag = :member("op") }
 
@@ -31,6 +32,7 @@ type Celsius = Int where -20 <= it <= 70
 data Room { celsius: Celsius }
 data Skip { seconds: SkipSeconds }
 data Limit { ns: NtpLimit }
+data Staged { fault: NtpFault }
 
 pub type Request = valid(id: Int?, command: Command) | bad(id: Int?, detail: Text)
 
@@ -76,7 +78,7 @@ pub spec fn is_right_reply(reply: [u8], request: Request, before: Bench, after: 
       == faults_after(request, source, before.references.faults_of(source))
   }
 
-  is_staged and after.ntp_limit == ntp_limit_after(request, before.ntp_limit) and match request {
+  is_staged and sets_up_ntp(request, before, after) and match request {
     :valid(id, :time) => answers_poll(reply, id, before, after)
     :valid(id, :follow(target)) => answers_order(reply, id, target.source, before, after)
     :valid(id, :auto) => says_ok(reply, id) and after.appliance.selector.ordered is none
@@ -85,7 +87,7 @@ pub spec fn is_right_reply(reply: [u8], request: Request, before: Bench, after: 
     :valid(id, :temperature(room)) =>
       says_ok(reply, id) and after.oscillator.room == 10 * room.celsius
     :valid(id, :skew(_) | :delay(_) | :remove(_) | :reconnect(_)) => says_ok(reply, id)
-    :valid(id, :ntp_limit(_)) => says_ok(reply, id)
+    :valid(id, :ntp_limit(_) | :ntp_fault(_)) => says_ok(reply, id)
     :valid(_, :status) | :bad(_, _) => identical(after, before)
   }
 }
@@ -102,8 +104,13 @@ spec fn faults_after(request: Request, source: Source, before: Faults) -> Faults
   }
 }
 
-spec fn ntp_limit_after(request: Request, before: NtpLimit) -> NtpLimit {
-  if request is :valid(_, :ntp_limit(limit)) { limit.ns } else { before }
+// So do the NTP port's limit and fault. So they outlast a restart, as its count does.
+spec fn sets_up_ntp(request: Request, before: Bench, after: Bench) -> Bool {
+  limit = if request is :valid(_, :ntp_limit(asked)) { asked.ns } else { before.ntp_limit }
+  fault = if request is :valid(_, :ntp_fault(asked)) { asked.fault } else { before.ntp_fault }
+  after.ntp_limit == limit
+    and after.ntp_fault == fault
+    and after.ntp_requests == before.ntp_requests
 }
 
 spec fn answers_skip(reply: [u8], id: Int?, seconds: Int, before: Bench, after: Bench) -> Bool {
@@ -146,6 +153,7 @@ fn run(edit bench: Bench, id: Int?, command: Command) -> Text {
     :temperature(room) => bench.set_room(room.celsius * 10)
     :skip(skip) => if not bench.skip(skip.seconds) { return replies.refusal(id, :past_last_date) }
     :ntp_limit(limit) => bench.set_ntp_limit(limit.ns)
+    :ntp_fault(staged) => bench.stage_ntp_fault(staged.fault)
   }
 
   replies.success(id)
@@ -181,7 +189,9 @@ fn status_reply(id: Int?, bench: Bench) -> Text {
     .text("true_time", replies.date_text(bench.now))
     .int("true_error_ns", bench.true_error())
     .int("true_drift_ppb", bench.oscillator.drift())
+    .put("ntp_fault", bench.ntp_fault)
     .int("ntp_limit_ns", bench.ntp_limit)
+    .int("ntp_requests", bench.ntp_requests)
     .json_list("references", Source.all.map(source => reference_status(bench, source).finish_raw()))
     .finish()
 }

@@ -57,11 +57,11 @@ fn State.respond(edit self, request: Request, datagram: Datagram) -> Text {
   reply
 }
 
-pub fn State.answer_ntp(edit self, now: MonotonicTime, request: ntp_packet.Request) -> List<u8> {
+pub fn State.answer_ntp(edit self, now: MonotonicTime, request: ntp_packet.Request) -> List<u8>? {
   @catch_up(now)
   @respond_to_ntp(request)
 }
 
-fn State.respond_to_ntp(edit self, request: ntp_packet.Request) -> List<u8> {
+fn State.respond_to_ntp(edit self, request: ntp_packet.Request) -> List<u8>? {
   ntp.answer(edit @bench, request)
 }
