@@ -27,6 +27,9 @@ pub type Appliance {
 
   claim every method { @carries_on_from(old self) }
   claim every method except [tick] { @fixes == old @fixes }
+  claim every method {
+    @fixes != old @fixes or @servo?.last_fix == (old @servo)?.last_fix
+  }
 
 pub spec data Tally { count: Int }
 
@@ -59,6 +62,7 @@ pub fn Appliance.new() -> Appliance { Appliance {} }
 pub fn Appliance.tick(edit self, take readings: List<Reading>, temperature: Temperature) {
   claim @selector.readings == old readings
   claim @fixes.count == old @fixes.count + Int(majority_agrees(old readings))
+  claim if majority_agrees(old readings) { @servo?.last_fix == @servo?.dial.start }
 
   // Unless most of the readings are wrong, the error bound allows for the true time.
   claim if majority_agrees(old readings) {

@@ -30,13 +30,8 @@ data Options is cli.Cli {
 // which they were made.
 shared port Turn = semaphore.Semaphore
 
-// A caller gets only the reply that was just made for its own datagram.
-claim before Udp.reply(_, to, bytes) inside handle_datagram {
-  any state.State.respond(_, request, datagram) returned reply {
-    protocol.parse(datagram.bytes) == request and to == datagram.sender and bytes == "{reply}\n"
-  }
-}
-
+// By the claims of these two, a caller gets only the reply that was just made for its own datagram.
+claim never uses Udp.reply except [handle_datagram, handle_ntp_datagram]
 claim never uses Udp.send
 
 // Nothing else can start the clock afresh, and so set it back without a new boot number.
@@ -109,6 +104,12 @@ fn next_datagram(socket: net.Socket) -> tasks.Next<Datagram> {
 }
 
 fn handle_datagram(socket: net.Socket, datagram: Datagram) {
+  claim before Udp.reply(_, to, bytes) {
+    any state.State.respond(_, request, answered) returned reply {
+      protocol.parse(answered.bytes) == request and to == answered.sender and bytes == "{reply}\n"
+    }
+  }
+
   reply =
     shared_state.change(Shared, (state, _) => state.answer(Clock.monotonic(), datagram)) else return
 
@@ -117,6 +118,17 @@ fn handle_datagram(socket: net.Socket, datagram: Datagram) {
 }
 
 fn handle_ntp_datagram(socket: net.Socket, datagram: Datagram) {
+  claim before Udp.reply(_, to, bytes) {
+    any state.State.respond_to_ntp(_, answered) returned made {
+      ntp_packet.parse(datagram.bytes) == answered
+        and to == datagram.sender
+        and made is some(packet)
+        and bytes == packet
+    }
+  }
+
+  claim never uses state.State.respond
+
   request = ntp_packet.parse(datagram.bytes) else return
   reply = shared_state.change(Shared, (state, _) => state.answer_ntp(Clock.monotonic(), request))
     else return

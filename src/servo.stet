@@ -34,6 +34,7 @@ pub type Servo {
   pub readonly stated_bound: Int = 0,
 }
   claim -datasheet.max_drift <= @drift.low and @drift.high <= datasheet.max_drift
+  claim @last_fix <= @dial.start
 
 // Sets the clock. This is the only time that it isn't corrected gradually.
 pub fn Servo.new(fix: Fix, temperature: Temperature) -> Servo {
@@ -57,6 +58,7 @@ pub fn Servo.tick(edit self, fix: Fix?, temperature: Temperature) {
   claim @dial.start == (old @dial).end()
   claim if fix is some(new) { @truth == new.agreed }
   claim if fix is none { @stated_bound == old @stated_bound }
+  claim @last_fix == if fix is none { old @last_fix } else { @dial.start }
 
   // Without a fix, no possible true time is lost.
   claim every began in (old @truth.low)..=(old @truth.high) {
@@ -95,7 +97,6 @@ pub fn Servo.tick(edit self, fix: Fix?, temperature: Temperature) {
     offset = target.middle() - @dial.end()
     correction = (offset / settling_seconds).clamp(-max_correction, max_correction)
     @truth = agreed
-    @last_fix = @dial.end()
     @stated_bound = 0
   } else {
     @truth = predicted
@@ -103,6 +104,7 @@ pub fn Servo.tick(edit self, fix: Fix?, temperature: Temperature) {
 
   @drift = @learner.drift_at(temperature)
   @dial.tick(Trim(correction - @learned_drift(temperature)))
+  if fix is not none { @last_fix = @dial.start }
 }
 
 // The drift that the steering cancels.

@@ -63,5 +63,9 @@ pub fn State.answer_ntp(edit self, now: MonotonicTime, request: ntp_packet.Reque
 }
 
 fn State.respond_to_ntp(edit self, request: ntp_packet.Request) -> List<u8>? {
+  claim ntp.is_right_reply(result, request, old @bench, @bench)
+  claim if result is some(packet) { ntp.is_honest(packet, @bench) }
+  claim ntp.only_counts_and_reads(old @bench, @bench)
+
   ntp.answer(edit @bench, request)
 }
