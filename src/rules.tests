@@ -1,8 +1,11 @@
 // Runs the bench through generated sequences of faults, orders and polls, and checks the rules in
 // NOTES.md from what a caller sees and from the true time.
 import json
-import ./bench { Bench }
+import ./bench { Bench, NtpFault, NtpLimit }
 import ./datasheet
+import ./ntp
+import ./ntp_client { Heard, ntp_request, ntp_time, refusal_hex }
+import ./ntp_packet
 import ./protocol
 import ./references { Delay, Faults, Skew }
 import ./servo { Stamp }
@@ -384,4 +387,50 @@ test "the drift that status shows is the one that the clock cancels" (steps: Lis
 
   shown = Span.around(learned, status.at("drift_error_ppb").int())
   expect shown.has(allowed.low) and shown.has(allowed.high)
+}
+
+// Checks an NTP reply against the two timestamps that a twin of the bench gives.
+fn check_ntp_poll(edit bench: Bench, fault: NtpFault, limit: Int) {
+  var twin = copy bench
+  request = ntp_packet.parse(ntp_request()) else panic("it's a request")
+  reply = ntp.answer(edit bench, request)
+  expect (reply is none) == (fault is :silent)
+
+  heard = Heard(reply else return)
+  if fault is not :mended or twin.appliance.mode() is :out_of_service {
+    expect heard.hex
+      == refusal_hex(if fault is :mended { "INIT" } else { fault.name.upper_ascii() })
+    return
+  }
+
+  receive = twin.stamp() else panic("the clock is in service")
+  transmit = twin.stamp() else panic("the clock is in service")
+  expect heard.receive == ntp_time(receive.time) and heard.transmit == ntp_time(transmit.time)
+  expect heard.leap == if transmit.error_bound > limit { 3 } else { 0 }
+  expect (heard.stratum == 16) == (heard.leap == 3)
+  expect (heard.id == "HOLD") == not has_reference(bench)
+  if transmit.error_bound >= 65_536 * second {
+    expect heard.dispersion == 0xFFFF_FFFF
+  } else {
+    expect 0 <= heard.dispersion * second - transmit.error_bound * 65_536 < second
+  }
+
+  expect bench.stamp() == twin.stamp()
+}
+
+test "an NTP client sees the clock that `time` reads, whatever a test does" (
+  steps: List<(Step, Pause, NtpFault, Amount)>,
+) {
+  var bench = Bench(1_800_000_000 * second)
+  for (step, pause, drawn_fault, amount) in steps {
+    limit = NtpLimit(amount.ns.clamp(1, 16 * second))
+    bench.set_ntp_limit(limit)
+    bench.stage_ntp_fault(drawn_fault)
+    take_step(edit bench, step)
+    check_ntp_poll(edit bench, drawn_fault, limit)
+
+    bench.stage_ntp_fault(:mended)
+    bench.advance(pause.ns)
+    check_ntp_poll(edit bench, :mended, limit)
+  }
 }
