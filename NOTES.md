@@ -1,6 +1,9 @@
 # Notes
 
 ## Open questions
+- **Must the ticket's hour of holdover always give 65 µs?** Its case 4 does, with a dispersion of 5,
+  if the cases before it take under a second. If they take longer, the steering has a newer drift, and
+  the bound is 83 µs, on both ports. Here the clock is left as it was, so the dispersion is then 6.
 - **Which of an NTP reply's timestamps does rule 8 cover?** The ticket says "every timestamp". Here
   that's receive and transmit, since the reference timestamp is in the past and the origin is the
   client's. A refusal has neither, so its dispersion of all ones isn't one that later ones must reach.

@@ -1,6 +1,6 @@
 import ./bench { NtpLimit }
 import ./ntp_client { Heard, ntp_request, ntp_time, refusal_hex }
-import ./units { millisecond, second }
+import ./units { microsecond, millisecond, second }
 
 const noon = 1_800_000_000 * second
 
@@ -73,4 +73,22 @@ test "the limit is compared with the transmit timestamp's bound, to the nanoseco
   within_limit = poll(edit bench)
   expect within_limit.leap == 0
   expect poll(edit strict).hex == "e410" + within_limit.hex[4..]
+}
+
+// The steering takes its drift from the majority as each minute ends, and from gps a second later.
+// The bound allows for the same range either way, but only the first is in the middle of it.
+test "an hour of holdover makes a dispersion of 5, or 6 if it begins a second later" {
+  (seconds, bound, units) = each((600, 65, 5), (601, 83, 6))
+  var bench = Bench(noon)
+  bench.advance(600 * second)
+  bench.stage(:gps, :skew(3 * millisecond))
+  expect bench.follow(:ntp) is none
+  bench.stage(:gps, :skew(0))
+  bench.cancel_order()
+
+  bench.advance(seconds * second)
+  remove_all(edit bench)
+  bench.advance(3_600 * second)
+  expect poll(edit bench).dispersion == units
+  expect bench.stamp() is some(stamp) and stamp.error_bound / microsecond == bound
 }

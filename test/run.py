@@ -93,5 +93,6 @@ try:
     check_junk_is_ignored(caller)
     server.terminate()
     assert server.wait(10) == 0
+    assert server.stdout.read() == b"", "without --ntp-port, there's no second line"
 finally:
     server.kill()
