@@ -26,8 +26,8 @@ data Options is cli.Cli {
   ntp_port: net.Port?,  // where to answer NTP clients too, or 0 for any free port
 }
 
-// The two ports take turns to make a reply and send it, so that timestamps are sent in the order in
-// which they were made.
+// The two ports take turns to make a reply and send it, so that neither overtakes the other while
+// its send is waiting.
 shared port Turn = semaphore.Semaphore
 
 // By the claims of these two, a caller gets only the reply that was just made for its own datagram.
@@ -48,7 +48,7 @@ fn main() -> u8 {
     ntp_socket = net.listen_udp(host, wanted) catch e { return io.report(1, "master-clock: {e}") }
   }
 
-  with Shared = state.new(), Turn = semaphore.Semaphore.new(1) {
+  with Shared = state.new() {
     Console.line("listening on 127.0.0.1:{port_of(socket)}")
     if ntp_socket is some(open) { Console.line("ntp listening on 127.0.0.1:{port_of(open)}") }
     was_told_to_stop = tasks.cancel_when(() => serve(socket, ntp_socket), tick_until_told_to_stop)
@@ -71,24 +71,37 @@ fn tick_until_told_to_stop() {
 // Returns true if it was canceled, and false if a socket failed.
 fn serve(socket: net.Socket, ntp_socket: net.Socket?) -> Bool {
   if ntp_socket is some(open) {
-    tasks.cancel_when(
-      () => serve_port(socket, handle_datagram),
-      () => serve_port(open, handle_ntp_datagram),
-    )
+    serve_both_ports(socket, open)
   } else {
-    serve_port(socket, handle_datagram)
+    serve_port(socket, datagram => handle_datagram(socket, datagram))
   }
 
   tasks.is_canceled()
 }
 
-fn serve_port(socket: net.Socket, handle: concurrent fn(net.Socket, Datagram)) {
+fn serve_both_ports(socket: net.Socket, ntp_socket: net.Socket) {
+  with Turn = semaphore.Semaphore.new(1) {
+    tasks.cancel_when(
+      () => serve_in_turn(socket, handle_datagram),
+      () => serve_in_turn(ntp_socket, handle_ntp_datagram),
+    )
+  }
+}
+
+fn serve_in_turn(socket: net.Socket, handle: concurrent fn(net.Socket, Datagram)) {
+  serve_port(socket, datagram => {
+    // The wait for a turn fails only when the server is stopping.
+    semaphore.with_permit(Turn, () => handle(socket, datagram)) catch _ {}
+  })
+}
+
+// There's only one worker, so that timestamps are sent in the order in which they were made.
+fn serve_port(socket: net.Socket, handle: concurrent fn(Datagram)) {
   tasks.workers<Datagram>(
     max_tasks: 1,
     limits: tasks.request_limits,
     () => next_datagram(socket),
-    // The wait for a turn fails only when the server is stopping.
-    datagram => semaphore.with_permit(Turn, () => handle(socket, datagram)) catch _ {},
+    datagram => handle(datagram),
   )
 }
 
