@@ -88,6 +88,14 @@ pub proof fn timestamps_keep_the_rules(
   claim if d.appliance.fixes == b.appliance.fixes { later.error_bound >= first.error_bound }
 }
 
+pub spec fn Bench.is_staged_as(self, earlier: Bench) -> Bool {
+  @references == earlier.references
+    and @oscillator.room == earlier.oscillator.room
+    and @appliance.selector.ordered == earlier.appliance.selector.ordered
+    and @ntp_limit == earlier.ntp_limit
+    and @ntp_fault == earlier.ntp_fault
+}
+
 // While no reference answers, the clock gets no fix. So by the rule above, its bound can't shrink.
 pub spec fn Bench.holds_over_from(self, earlier: Bench) -> Bool {
   if not earlier.references.are_all_silent() or @boot != earlier.boot { return true }
@@ -131,12 +139,11 @@ pub fn Bench.new(now: Int) -> Bench {
 // Lets this many nanoseconds of true time pass.
 pub fn Bench.advance(edit self, elapsed: Int) {
   require elapsed >= 0
-  claim @now == old @now + elapsed and @references == old @references
+  claim @now == old @now + elapsed and @is_staged_as(old self)
 
   end = @now + elapsed
   while end - @second_began >= @oscillator.second_length() {
-    invariant old @now <= @now <= end and @references == old @references
-    invariant @appliance.selector.ordered == old @appliance.selector.ordered
+    invariant old @now <= @now <= end and @is_staged_as(old self)
     invariant @carries_on_from(old self) and @recovers_from(old self) and @holds_over_from(old self)
 
     @begin_next_second()

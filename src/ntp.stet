@@ -98,12 +98,9 @@ pub spec fn is_honest(packet: [u8], after: Bench) -> Bool {
 // It gives no order, and stages no fault.
 pub spec fn only_counts_and_reads(before: Bench, after: Bench) -> Bool {
   after.ntp_requests == before.ntp_requests + 1
-    and after.ntp_fault == before.ntp_fault
-    and after.ntp_limit == before.ntp_limit
+    and after.is_staged_as(before)
     and after.now == before.now
     and after.boot == before.boot
-    and after.oscillator == before.oscillator
-    and after.references == before.references
     and after.appliance.selector == before.appliance.selector
 }
 

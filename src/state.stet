@@ -14,7 +14,10 @@ pub type State { bench: Bench, caught_up_at: MonotonicTime, repeats: Repeats = R
   claim every method { @bench.comes_after(old @bench) }
   claim every method except [answer, respond] { @bench.boot == old @bench.boot }
 
-  // Each of these two is two such steps.
+  // Only the JSON port can give an order or stage a fault.
+  claim every method except [answer, respond] { @bench.is_staged_as(old @bench) }
+
+  // `answer` and `answer_ntp` are each two such steps.
   claim every method except [answer, answer_ntp] {
     @bench.recovers_from(old @bench) and @bench.holds_over_from(old @bench)
   }
