@@ -3,14 +3,15 @@
 A UDP server that plays a precision clock, so that you can test what depends on one. It votes among
 five simulated references, steers a drifting oscillator toward the one that it selects, learns that
 drift, and states how wrong it may be. A test can skew, delay or remove any reference, heat the
-room, and skip ahead to see what follows.
+room, and skip ahead to see what follows. The servers under test can poll it over NTP.
 
 ## Try it
 
     stet build
-    tmp/main --port 9123
+    tmp/main --port 9123 --ntp-port 9124
 
-It listens on 127.0.0.1 only. With `--port 0` it picks a port and prints it. In another bash shell:
+It listens on 127.0.0.1 only. Give 0 for either port, and it picks one and prints it. Without
+`--ntp-port`, it opens no NTP port. In another bash shell:
 
     exec 3<>/dev/udp/127.0.0.1/9123
     ask() { echo "$1" >&3; dd bs=2k count=1 <&3 2>/dev/null; }
@@ -28,6 +29,15 @@ It listens on 127.0.0.1 only. With `--port 0` it picks a port and prints it. In 
     ask '{"op":"time"}'                 # In holdover, it admits to 5.7 ms.
     ask '{"op":"status"}'               # It's really 4.2 ms slow.
 
+Then poll it as an NTP client does:
+
+    exec 4<>/dev/udp/127.0.0.1/9124
+    poll() { printf '\x23%47s' | tr ' ' '\0' >&4; dd bs=48 count=1 <&4 2>/dev/null | od -An -v -tx1; }
+
+    poll                                # 24 01: no warning, stratum 1. 48 4f 4c 44 is HOLD.
+    ask '{"op":"ntp_limit","ns":1000000}'
+    poll                                # e4 10: its bound is over 1 ms, so it's unsynchronized.
+
 ## Protocol
 
 A request is one JSON object in one datagram, and so is its reply. A datagram gets no reply if it's
@@ -36,7 +46,7 @@ over 1,024 bytes, isn't a JSON object with an `op`, or repeats a field's name.
 | `op` | Fields | What it does |
 |-|-|-|
 | `time` | | Returns a timestamp, its error bound and the selected source. |
-| `status` | | Returns each reference's verdict and faults, the learned drift, and the simulation's true time, error and drift. |
+| `status` | | Returns each reference's verdict and faults, the learned drift, and the simulation's true time, error and drift. It also has `ntp_fault`, `ntp_limit_ns` and `ntp_requests`, which counts NTP requests since the server began, answered or not. |
 | `follow` | `source` | Orders a change of source. Whenever no majority confirms that source, the clock chooses for itself, and it goes back when one does. |
 | `auto` | | Cancels the order. The clock then selects the most exact reading in the largest group that agrees. |
 | `restart` | | Takes the clock out of service until a majority agrees at one of its ticks, which are a second apart, and then sets it in one step. |
@@ -45,6 +55,8 @@ over 1,024 bytes, isn't a JSON object with an `op`, or repeats a field's name.
 | `remove`, `reconnect` | `source` | Unplugs a reference, or plugs it back in. |
 | `temperature` | `celsius` | Sets the room, in whole degrees from -20 to 70. The crystal follows at 0.1 °C a second. |
 | `skip` | `seconds` | Simulates up to 86,400 seconds at once, as far as the year 2200. |
+| `ntp_fault` | `fault` | Stages `silent`, `rate` or `deny` on the NTP port. `none` mends it. |
+| `ntp_limit` | `ns` | Sets the error bound over which NTP clients are warned, from 1 ns to 16 seconds. It starts at one second. |
 
 The sources are `gps` (±100 ns), `galileo` (±150 ns), `ptp` (±400 ns), `irig` (±1 µs) and `ntp`
 (±50 µs). The reply to `time` looks like this:
@@ -74,6 +86,34 @@ caller's ids at a random number. The server remembers the last 10,000 changes, f
 `time` and `status` are always answered afresh. UDP can reorder replies, so use ids to put
 timestamps in the order that you asked for them.
 
+## NTP
+
+A request has 48 to 1,024 bytes, mode 3, and version 3 or 4. Anything else gets no reply, and isn't
+counted. A reply is RFC 5905's 48 bytes, always made afresh:
+
+| Field | Value |
+|-|-|
+| Leap, mode, precision, root delay | 0, 4, -20 and 0. |
+| Version, poll, origin | The request's version, poll and transmit field. |
+| Reference id | `GPS`, `GAL`, `PTP`, `IRIG` or `NTP` for the selected source, or `HOLD` in holdover. |
+| Stratum | 2 for `NTP`, and otherwise 1. |
+| Receive, transmit | Two timestamps of the clock that `time` reads. Seconds count from 1900 and wrap in 2036, and fractions round up. |
+| Reference timestamp | The clock's time at the last tick when a majority agreed. |
+| Root dispersion | The transmit timestamp's error bound, rounded up to units of 1/65,536 s, or all ones if that doesn't fit. |
+
+So **NTP can't state a bound under about 15 µs.** Ask `time` for the exact one.
+
+The first of these that applies changes the reply:
+1. An `ntp_fault` is in force. `silent` sends nothing, and `rate` and `deny` send a refusal with the
+   id `RATE` or `DENY`.
+2. The clock is out of service: a refusal with the id `INIT`.
+3. The error bound, before rounding, is over the `ntp_limit`: leap 3 and stratum 16, with the rest
+   as usual.
+
+A refusal has leap 3, stratum 0, a dispersion of all ones, and zero for the reference, receive and
+transmit timestamps. The fault and the limit outlast a `restart`, and affect neither `time` nor the
+reference called `ntp`.
+
 ## What's proved, and what's only tested
 
 Proved, for any run of requests, from a parsed request to the JSON that's sent back:
@@ -100,6 +140,18 @@ Proved, for any run of requests, from a parsed request to the JSON that's sent b
   vaguer than a healthy ntp's reading.
 - From tick to tick, the clock gains or loses at most 1 part in 1,900 of the true time.
 
+Proved of the NTP port, from a datagram's bytes to the bytes that are sent back:
+- A datagram that's too short, or has the wrong mode or version, gets no reply. A request is counted
+  once, and any reply is as the section above says, except that the sources' ids and `HOLD` are
+  only tested.
+- A reply with leap 0 comes only from a clock that's in service and within the limit, and its
+  dispersion is at least the error bound.
+- Within one boot, a receive or transmit timestamp is later than all that were made before it, for
+  either port. NTP's rounding and wrap keep that order, for timestamps under 68 years apart. The
+  dispersion beside them shrinks only if the error bound does.
+- No request there gives an order, stages a fault or restarts the clock. The NTP fault and limit
+  change only when a JSON request asks, and as it asks.
+
 Where the proofs stop:
 - They're about this simulation. The true time is the bench's, and the drift and noise are those of
   its oscillator and references.
@@ -119,6 +171,8 @@ Only tested:
   timestamps advance between ticks, and which source it prefers when it chooses for itself.
 - That the bench keeps up with real time, which datagrams are remembered and for how long, and
   callers who act at once.
+- Opening the ports, which protocol each speaks, the limit of 1,024 bytes, and that replies leave in
+  the order in which they were made.
 
 ## The code
 
@@ -126,9 +180,10 @@ Only tested:
   source, `servo` steers the `dial` and states the bound, and `drift` learns what the
   `datasheet` leaves open.
 - **The bench** (src/bench.stet) has the true time, the `oscillator` and the `references`.
-- **The server** is `main`, `state`, `protocol`, `replies` and `repeats`.
+- **The server** is `main`, `state`, `protocol`, `replies` and `repeats`, with `ntp` and
+  `ntp_packet` for the NTP port.
 
-To read the proofs from the top, start with the claims in src/main.stet, `protocol.is_right_reply`
-and `bench.timestamps_keep_the_rules`.
+To read the proofs from the top, start with the claims in src/main.stet, `protocol.is_right_reply`,
+`ntp.answer` and `bench.timestamps_keep_the_rules`.
 
 NOTES.md has the open questions about the spec, and the rules that must always hold.
