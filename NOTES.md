@@ -1,19 +1,19 @@
 # Notes
 
 ## Open questions
-- **Must the ticket's hour of holdover always give 65 µs?** Its case 4 does, with a dispersion of 5,
-  if the cases before it take under a second. If they take longer, the steering has a newer drift, and
-  the bound is 83 µs, on both ports. Here the clock is left as it was, so the dispersion is then 6.
-- **Which of an NTP reply's timestamps does rule 8 cover?** The ticket says "every timestamp". Here
-  that's receive and transmit, since the reference timestamp is in the past and the origin is the
-  client's. A refusal has neither, so its dispersion of all ones isn't one that later ones must reach.
+- **Does the dwell hold a source that the majority no longer confirms?** The ticket lets the clock
+  leave early only for an order or a silence. But rule 4 outranks it, so a source that the majority
+  contradicts is left at once. Here so is one that's merely `unconfirmed`, as it is under an order,
+  since SPEC.md discards references that disagree with the majority. So a tie still means holdover,
+  and a source on the edge of the majority can be left early, though not returned to early.
 
 ## Rules that must always hold
 1. While the clock is in service, every timestamp is later than the one before.
 2. Without a reference, the stated error bound never shrinks.
 3. An order to follow a source that the majority contradicts is refused, with the disagreement
    shown, and changes nothing.
-4. The clock never follows a source that the majority contradicts, even one that it was ordered to.
+4. The clock never follows a source that the majority contradicts, even one that it was ordered to,
+   or one whose dwell isn't over.
 5. The true time is within the stated bound, unless most of the references that answered have been
    wrong. Three minutes in which most are right make up for that, even if they're delayed.
 6. The clock never jumps while it's in service. It corrects by about half a millisecond a second at
@@ -22,10 +22,13 @@
    that's in service and within the limit, and its dispersion is at least the error bound.
 8. Both ports show one clock. Within a boot, every timestamp is later than all given before it on
    either port, allowing for NTP's wrap, and without a reference the dispersion beside it never
-   shrinks.
+   shrinks. That covers an NTP reply's receive and transmit timestamps, which a refusal doesn't have.
 9. Nothing sent to the NTP port can give an order or stage a fault.
 10. While most answering references have no fault, the time that they agree on is never vaguer than
     ntp's reading.
+11. The clock never leaves a source before its dwell is over just because it now prefers another,
+    unless it's ordered to.
+12. With a dwell of 0, the clock chooses afresh at every poll, whatever it chose before.
 
 ## Other rules
 - A majority is more than half of the references that answer. So the clock follows a lone survivor,
@@ -47,20 +50,26 @@
 - A reference's own vote counts toward the majority that confirms it.
 - The error bound covers every time that no majority rules out, and not just what the selected
   source allows. With five healthy references it's about 450 ns. With two, it's the vaguer one's.
-- A fault or an order changes the selected source at once. The steering and the error bound follow
-  at the oscillator's next second.
+- An order changes the selected source at once. So does a fault or a new dwell, unless the dwell
+  holds the source. The steering and the error bound follow at the oscillator's next second.
+- The dwell counts the ticks after a source was selected. One that's selected between two ticks is
+  kept for up to a second less than the dwell.
+- `auto` chooses afresh even if there's no order to cancel.
+- A source that's selected after a restart begins its dwell then, before the clock is in service.
 - Until it has measured its drift for a minute, the clock assumes up to 10 parts per million. It
   goes back to that whenever the majority's time jumps.
 - The bound allows for whatever drift the references last measured. So in holdover it grows by about
   1.7 µs a second after a minute on ntp alone, and by about 12 µs after one in which most were
   delayed by a millisecond.
+- An hour of holdover needn't give an exact bound. After healthy references it's about 65 or 83 µs,
+  depending on the second in which it begins.
 - The steering also learns the drift from the selected source, however vague the others are. At a
   steady temperature it's within 50 ns a second after three minutes, or 80 minutes on ntp. Meanwhile
   it keeps an earlier, sharper measurement, unless that's contradicted.
 - In holdover the clock keeps cancelling its learned drift, but stops any correction in progress.
   That's the drift that `status` shows, with an error that covers all that the bound allows for.
-- A restart forgets the order and the learned drift. Staged faults, the temperature, the NTP limit and
-  the count of NTP requests stay.
+- A restart forgets the order and the learned drift. Staged faults, the temperature, the dwell, the
+  NTP limit and the count of NTP requests stay.
 - An NTP reply's receive and transmit timestamps are read in the same instant, so they're a
   nanosecond apart. The limit is compared with the transmit timestamp's bound.
 - The NTP port can't be the JSON port. If either can't be opened, neither line is printed.
