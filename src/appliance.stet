@@ -89,7 +89,7 @@ pub fn Appliance.tick(edit self, take readings: List<Reading>, temperature: Temp
     }
   }
 
-  @selector.hear(readings)
+  @selector.tick(readings)
   fix = @fix()
   if fix is not none { @fixes = proof_only(Tally { count: @fixes.count + 1 }) }
   if edit @servo is some(servo) {

@@ -1,12 +1,18 @@
 // Chooses the reference to follow.
 import ./vote { Reading, Source, majority_agrees, majority_confirms, majority_contradicts }
 
+// For how many ticks the clock keeps a source, though it may prefer another.
+pub type Dwell = Int where 0 <= it <= 3_600
+
 pub type Selector {
   pub readonly readings: List<Reading> = [],  // from the latest poll
   pub readonly selected: Reading? = none,
 
   // It's followed whenever a majority confirms it. At other times, the order waits.
   pub readonly ordered: Source? = none,
+
+  pub readonly dwell: Dwell,
+  pub readonly ticks_on_source: Int = 0,  // since the last change of source, whatever the dwell
 }
   // The clock never follows a source that the majority contradicts.
   claim if @selected is some(reading) {
@@ -49,14 +55,28 @@ spec fn Dispute.shows(self, reading: Reading, readings: [Reading]) -> Bool {
     )
 }
 
-pub fn Selector.new() -> Selector { Selector {} }
+pub fn Selector.new(dwell: Dwell = 0) -> Selector { Selector { dwell } }
+
+// Counts a tick, and takes in its poll.
+pub fn Selector.tick(edit self, take readings: List<Reading>) {
+  claim @readings == old readings and @ordered == old @ordered
+
+  @ticks_on_source += 1
+  @hear(readings)
+}
 
 // Takes in a new poll.
 pub fn Selector.hear(edit self, take readings: List<Reading>) {
   claim @readings == old readings and @ordered == old @ordered
 
-  @selected = choose(readings, @ordered)
   @readings = readings
+  @reconsider()
+}
+
+// It applies at once, to the count that's already running.
+pub fn Selector.set_dwell(edit self, dwell: Dwell) {
+  @dwell = dwell
+  @reconsider()
 }
 
 // Carries out an order to follow a source, or says why it's refused.
@@ -73,7 +93,7 @@ pub fn Selector.follow(edit self, source: Source) -> Refusal? {
     :unconfirmed => :unconfirmed(dispute)
     :confirmed => {
       @ordered = source
-      @selected = reading
+      @select(reading)
       none
     }
   }
@@ -83,7 +103,7 @@ pub fn Selector.cancel_order(edit self) {
   claim @ordered is none and @readings == old @readings
 
   @ordered = none
-  @selected = choose(@readings, none)
+  @select(choose(@readings, ordered: none, kept: none))
 }
 
 pub fn Selector.reading_from(self, source: Source) -> Reading? {
@@ -93,9 +113,20 @@ pub fn Selector.reading_from(self, source: Source) -> Reading? {
   @readings.first_where(reading => reading.source == source)
 }
 
-// Prefers the ordered source. Failing that, it prefers the largest group that agrees, and within it
-// the reading with the smallest error.
-fn choose(readings: [Reading], ordered: Source?) -> Reading? {
+fn Selector.reconsider(edit self) {
+  kept = if @ticks_on_source < @dwell { @selected?.source } else { none }
+  @select(choose(@readings, @ordered, kept))
+}
+
+fn Selector.select(edit self, reading: Reading?) {
+  if reading?.source != @selected?.source { @ticks_on_source = 0 }
+  @selected = reading
+}
+
+// Of the sources that a majority confirms, it prefers the ordered one, and then the one that's
+// being kept. Failing those, it prefers the largest group that agrees, and within it the reading
+// with the smallest error.
+fn choose(readings: [Reading], ordered: Source?, kept: Source?) -> Reading? {
   claim if result is some(reading) {
     readings.has(reading) and not majority_contradicts(readings, reading.time)
   }
@@ -105,5 +136,6 @@ fn choose(readings: [Reading], ordered: Source?) -> Reading? {
 
   confirmed = readings.filter(reading => vote.verdict(readings, reading.time) is :confirmed)
   if confirmed.first_where(reading => reading.source == ordered) is some(reading) { return reading }
+  if confirmed.first_where(reading => reading.source == kept) is some(reading) { return reading }
   confirmed.min_by(reading => (-vote.support(readings, reading.time), reading.time.error()))
 }
