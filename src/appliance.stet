@@ -2,14 +2,14 @@
 // temperature, and what its references say.
 import ./drift { makes_progress }
 import ./oscillator { is_one_second }
-import ./selector { Refusal, Selector, is_right_answer }
+import ./selector { Dwell, Refusal, Selector, is_right_answer }
 import ./servo { Fix, Servo, Stamp, is_counted_as }
 import ./span { Span }
 import ./units { Fraction, Temperature }
 import ./vote { Reading, Source, majority_agrees, spans_what_half_allow }
 
 pub type Appliance {
-  pub readonly selector: Selector = Selector(),
+  pub readonly selector: Selector,
   pub readonly servo: Servo? = none,  // none while the clock is out of service
 
   // The ticks at which it had a reference. While this stands still, the clock is on its own.
@@ -55,7 +55,7 @@ pub spec fn Appliance.ticks_to_recover(self, began: Int, temperature: Temperatur
   if @servo is some(servo) { servo.ticks_to_recover(began, temperature) } else { 0 }
 }
 
-pub fn Appliance.new() -> Appliance { Appliance {} }
+pub fn Appliance.new(dwell: Dwell = 0) -> Appliance { Appliance { selector: Selector(dwell) } }
 
 // Begins the oscillator's next second, with a poll that was taken at that instant. The first poll
 // to find a majority puts the clock in service.
@@ -118,6 +118,8 @@ pub spec fn Appliance.obeys(self, source: Source) -> Bool {
 }
 
 pub fn Appliance.cancel_order(edit self) { @selector.cancel_order() }
+
+pub fn Appliance.set_dwell(edit self, dwell: Dwell) { @selector.set_dwell(dwell) }
 
 pub fn Appliance.stamp(edit self, fraction: Fraction) -> Stamp? {
   claim (result is none) == (old @servo is none)

@@ -5,7 +5,7 @@ import ./appliance { Appliance }
 import ./datasheet
 import ./oscillator { Oscillator }
 import ./references { Fault, References }
-import ./selector { Refusal, is_right_answer }
+import ./selector { Dwell, Refusal, is_right_answer }
 import ./servo { Stamp }
 import ./units { Fraction, Temperature, second }
 import ./vote { Source }
@@ -177,13 +177,13 @@ pub fn Bench.stage(edit self, source: Source, fault: Fault) {
   @appliance.hear(@references.poll(@now, edit @noise))
 }
 
-// The appliance forgets everything, and is out of service until a tick finds a majority. That's the
-// way to set a clock that's too far off to correct gradually.
+// The appliance forgets everything but its dwell, and is out of service until a tick finds a
+// majority. That's the way to set a clock that's too far off to correct gradually.
 pub fn Bench.restart(edit self) {
   claim @boot == old @boot + 1
   claim @appliance.servo is none and @appliance.selector.ordered is none
 
-  @appliance = Appliance()
+  @appliance = Appliance(@appliance.selector.dwell)
   @boot += 1
   @appliance.hear(@references.poll(@now, edit @noise))
 }
@@ -196,6 +196,8 @@ pub fn Bench.follow(edit self, source: Source) -> Refusal? {
 }
 
 pub fn Bench.cancel_order(edit self) { @appliance.cancel_order() }
+
+pub fn Bench.set_dwell(edit self, dwell: Dwell) { @appliance.set_dwell(dwell) }
 
 pub fn Bench.stamp(edit self) -> Stamp? {
   claim (result is none) == (old @appliance.servo is none)

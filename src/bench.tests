@@ -101,6 +101,37 @@ test "ordered to follow a delayed source, the clock is late by half the delay, a
   expect -bench.error() <= bench.read().error_bound < millisecond + 2 * microsecond
 }
 
+test "the clock steers by the source that it keeps" {
+  var bench = Bench(noon)
+  bench.set_dwell(120)
+  bench.stage(:gps, :delay(2 * millisecond))
+  bench.advance(119 * second)
+  expect (bench.error() + millisecond).abs() < 100
+  expect -bench.error() <= bench.read().error_bound
+
+  bench.advance(120 * second)
+  expect bench.error().abs() < 150
+}
+
+// Over five minutes, with gps skewed just enough for noise to decide whether it's preferred.
+fn changes_of_source(dwell: Dwell) -> Int {
+  var bench = Bench(noon), changes = 0
+  bench.set_dwell(dwell)
+  bench.stage(:gps, :skew(500))
+  for _ in 0..300 {
+    before = bench.appliance.selector.selected?.source
+    bench.advance(second)
+    if bench.appliance.selector.selected?.source != before { changes += 1 }
+  }
+
+  changes
+}
+
+test "a dwell stops the source from flickering" {
+  expect changes_of_source(0) > 100
+  expect 1 <= changes_of_source(60) <= 5
+}
+
 test "a skewed minority doesn't move the clock" {
   var bench = Bench(noon)
   bench.stage(:gps, :skew(second))

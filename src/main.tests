@@ -321,6 +321,9 @@ test "a bad request is told what's wrong" {
       `{"op":"temperature","celsius":71}`,
       `{"op":"skip","seconds":-1}`,
       `{"op":"skip","seconds":86401}`,
+      `{"op":"dwell"}`,
+      `{"op":"dwell","seconds":null}`,
+      `{"op":"dwell","seconds":"60"}`,
       `{"op":"ntp_fault"}`,
       `{"op":"ntp_fault","fault":"slow"}`,
       `{"op":"ntp_fault","fault":"mended"}`,
@@ -534,5 +537,142 @@ test "the server stops promptly with both ports open" {
     since = checkpoint()
     send_sigterm()
     expect since.exit_codes() == [0] and checkpoint().at - since.at < 1000
+  })
+}
+
+fn set_dwell(seconds: Int) {
+  order(json.object().text("op", "dwell").int("seconds", seconds).finish())
+}
+
+fn delay_gps(ns: Int) {
+  order(json.object().text("op", "delay").text("source", "gps").int("ns", ns).finish())
+}
+
+test "the dwell starts at 0, and then the clock goes back to a better source at once" {
+  with_server(() => {
+    expect status().at("dwell_seconds").int() == 0
+    skip_ahead(600)
+    remove(["gps"])
+    expect source() == "galileo"
+    reconnect(["gps"])
+    expect source() == "gps"
+  })
+}
+
+test "both ports name the source that's being kept, until its dwell is over" {
+  with_ntp_server(() => {
+    set_dwell(60)
+    remove(["gps"])
+    expect source() == "galileo"
+    reconnect(["gps"])
+    expect source() == "galileo" and status().at("source").text() == "galileo"
+    expect poll_ntp().id == "GAL\0"
+
+    skip_ahead(50)
+    expect source() == "galileo"
+    skip_ahead(11)
+    expect source() == "gps" and poll_ntp().id == "GPS\0"
+  })
+}
+
+test "a source that has had its time is left at once, and orders and a new dwell don't wait" {
+  with_server(() => {
+    set_dwell(60)
+    skip_ahead(100)
+    delay_gps(1_000)
+    expect source() == "galileo"
+    delay_gps(0)
+    expect source() == "galileo"
+
+    order(`{"op":"follow","source":"ptp"}`)
+    expect source() == "ptp"
+    order(`{"op":"auto"}`)
+    expect source() == "gps"
+
+    delay_gps(1_000)
+    expect source() == "gps"
+    set_dwell(0)
+    expect source() == "galileo"
+    delay_gps(0)
+    expect source() == "gps"
+  })
+}
+
+test "the return to an ordered source doesn't wait" {
+  with_server(() => {
+    set_dwell(60)
+    order(`{"op":"follow","source":"ptp"}`)
+    remove(["ptp"])
+    expect source() == "gps"
+    reconnect(["ptp"])
+    expect source() == "ptp"
+    order(`{"op":"auto"}`)
+    expect source() == "gps"
+  })
+}
+
+test "the dwell doesn't hold a source that the majority contradicts" {
+  with_server(() => {
+    set_dwell(3_600)
+    skew("gps", 3 * millisecond)
+    expect source() == "galileo"
+    skew("gps", 0)
+    expect source() == "galileo"
+  })
+}
+
+test "after holdover, the clock keeps the first source that comes back" {
+  with_server(() => {
+    set_dwell(60)
+    remove(all_sources)
+    expect ask(`{"op":"time"}`).at("mode").text() == "holdover"
+    reconnect(["irig"])
+    expect source() == "irig"
+    reconnect(["gps", "galileo", "ptp", "ntp"])
+    expect source() == "irig"
+    skip_ahead(61)
+    expect source() == "gps"
+  })
+}
+
+test "a restart chooses afresh, and the dwell outlasts it, a bad request and a late copy" {
+  with_server(() => {
+    first = `{"op":"dwell","seconds":60,"id":1}`
+    expect ask(first).at("ok").bool()
+    remove(["gps"])
+    reconnect(["gps"])
+    expect source() == "galileo"
+
+    order(`{"op":"restart"}`)
+    skip_ahead(2)
+    expect source() == "gps" and status().at("dwell_seconds").int() == 60
+
+    for bad in ["-1", "1.5", "3601"] {
+      expect ask("\{\"op\":\"dwell\",\"seconds\":{bad}}").at("error").text() == "bad_request"
+      expect status().at("dwell_seconds").int() == 60
+    }
+
+    set_dwell(3_600)
+    expect ask(first).at("ok").bool() and status().at("dwell_seconds").int() == 3_600
+  })
+}
+
+test "a source that's selected before the clock is back in service is kept too" {
+  with_server(() => {
+    set_dwell(60)
+    remove(all_sources)
+    order(`{"op":"restart"}`)
+    reconnect(["irig", "gps"])
+    skip_ahead(2)
+    expect source() == "irig"
+  })
+}
+
+test "a new dwell that races with a fault ends the same way, whichever comes first" {
+  with_server(() => {
+    set_dwell(60)
+    requests = [`{"op":"dwell","seconds":0}`, `{"op":"delay","source":"gps","ns":1000}`]
+    _ = simulate(only: [], () => tasks.map_index(2, i => send(requests[i], "caller-{i}")))
+    expect source() == "galileo"
   })
 }

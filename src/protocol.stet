@@ -3,7 +3,7 @@ import json { Json, Writer }
 import ./bench { Bench, NtpFault, NtpLimit, SkipSeconds, last_date }
 import ./references { Delay, Faults, Skew }
 import ./replies { says_error, says_ok, tells_answer, tells_time }
-import ./selector { Refusal, is_right_answer }
+import ./selector { Dwell, Refusal, is_right_answer }
 import ./servo { Stamp }
 import ./units { second }
 import ./vote { Source }
@@ -13,6 +13,7 @@ type Command =
   | status
   | follow(Target)
   | auto
+  | dwell(Stay)
   | restart
   | skew(SkewBy)
   | delay(DelayBy)
@@ -26,6 +27,7 @@ type Command =
 Command is Json { tag = :member("op") }
 
 data Target { source: Source }
+data Stay { seconds: Dwell }
 data SkewBy { source: Source, ns: Skew }
 data DelayBy { source: Source, ns: Delay }
 type Celsius = Int where -20 <= it <= 70
@@ -87,7 +89,7 @@ pub spec fn is_right_reply(reply: [u8], request: Request, before: Bench, after: 
     :valid(id, :temperature(room)) =>
       says_ok(reply, id) and after.oscillator.room == 10 * room.celsius
     :valid(id, :skew(_) | :delay(_) | :remove(_) | :reconnect(_)) => says_ok(reply, id)
-    :valid(id, :ntp_limit(_) | :ntp_fault(_)) => says_ok(reply, id)
+    :valid(id, :dwell(_) | :ntp_limit(_) | :ntp_fault(_)) => says_ok(reply, id)
     :valid(_, :status) | :bad(_, _) => identical(after, before)
   }
 }
@@ -145,6 +147,7 @@ fn run(edit bench: Bench, id: Int?, command: Command) -> Text {
     :status => return status_reply(id, bench)
     :follow(target) => return replies.to_order(id, bench.follow(target.source))
     :auto => bench.cancel_order()
+    :dwell(stay) => bench.set_dwell(stay.seconds)
     :restart => bench.restart()
     :skew(skew) => bench.stage(skew.source, :skew(skew.ns))
     :delay(delay) => bench.stage(delay.source, :delay(delay.ns))
@@ -183,6 +186,7 @@ fn status_reply(id: Int?, bench: Bench) -> Text {
     .put("source", bench.appliance.selector.selected?.source.name)
     .int("boot", bench.boot)
     .put("ordered", bench.appliance.selector.ordered?.name)
+    .int("dwell_seconds", bench.appliance.selector.dwell)
     .int("drift_ppb", servo?.learned_drift(temperature))
     .int("drift_error_ppb", servo?.learned_drift_error(temperature))
     .decimal("celsius", temperature, 1)
