@@ -8,6 +8,7 @@ import ./ntp_client { Heard, ntp_request, ntp_time, refusal_hex }
 import ./ntp_packet
 import ./protocol
 import ./references { Delay, Faults, Skew }
+import ./selector { Dwell }
 import ./servo { Stamp }
 import ./span { Span }
 import ./units { Temperature, microsecond, millisecond, second }
@@ -30,6 +31,14 @@ table Pause | ns: Int {
   window    | 61 * second
 }
 
+table Stay | seconds: Dwell {
+  off      | 0
+  one_tick | 1
+  brief    | 3
+  minute   | 60
+  longest  | 3_600
+}
+
 type Step =
   | wait(Pause)
   | skew(Source, Amount, is_ahead: Bool)
@@ -42,6 +51,7 @@ type Step =
   | set_room(Temperature)
   | follow(Source)
   | auto
+  | dwell(Stay)
   | restart
 
 fn skew_of(size: Amount, is_ahead: Bool) -> Skew {
@@ -75,6 +85,7 @@ fn take_step(edit bench: Bench, step: Step) {
     :set_room(temperature) => bench.set_room(temperature)
     :follow(source) => check_order(edit bench, source)
     :auto => bench.cancel_order()
+    :dwell(stay) => bench.set_dwell(stay.seconds)
     :restart => bench.restart()
   }
 }
@@ -432,5 +443,77 @@ test "an NTP client sees the clock that `time` reads, whatever a test does" (
     bench.stage_ntp_fault(:mended)
     bench.advance(pause.ns)
     check_ntp_poll(edit bench, :mended, limit)
+  }
+}
+
+// A slow model of which source the clock selects, from README.md's words.
+type Chooser { source: Source?, ordered: Source? = none, dwell: Int = 0, ticks: Int = 0 }
+
+fn Chooser.choose(edit self, readings: [Reading], is_afresh: Bool) {
+  confirmed = readings.filter(reading => is_in_a_majority(reading, readings))
+  sources = confirmed.map(reading => reading.source)
+  next = if @ordered is some(ordered) and sources.has(ordered) {
+    @ordered
+  } else if @source is some(kept) and sources.has(kept) and @ticks < @dwell and not is_afresh {
+    @source
+  } else {
+    confirmed.min_by(each => (-largest_group(each, readings), each.time.error()))?.source
+  }
+
+  if next != @source { @ticks = 0 }
+  @source = next
+}
+
+fn largest_group(reading: Reading, readings: [Reading]) -> Int {
+  starts = readings.map(each => each.time.low).filter(start => reading.time.has(start))
+  starts.map(start => readings.count(each => each.time.has(start))).max()
+    else panic("a reading has its own start")
+}
+
+// The step has to make one poll at most.
+fn Chooser.check(edit self, edit bench: Bench, step: Step) {
+  before = bench.appliance.selector.readings
+  take_step(edit bench, step)
+  readings = bench.appliance.selector.readings
+  match step {
+    :wait(_) => if readings != before { @ticks += 1 }
+    :dwell(stay) => @dwell = stay.seconds
+    :follow(source) => {
+      if readings.any(each => each.source == source and is_in_a_majority(each, readings)) {
+        @ordered = source
+      }
+    }
+    :auto => @ordered = none
+    :restart => self = Chooser { source: none, dwell: @dwell }
+    else => {}
+  }
+
+  @choose(readings, is_afresh: step is :auto)
+  expect bench.appliance.selector.selected?.source == @source
+}
+
+fn one_poll_at_a_time(step: Step) -> List<Step> {
+  match step {
+    :wait(:tick) => List.filled(3, :wait(:blink))
+    :wait(:window) => List.filled(183, :wait(:blink))
+    :skew_all(size, is_ahead) => Source.all.map(source => Step.skew(source, size, is_ahead))
+    :split(size) => [:remove(:ntp), :skew(:gps, size, true), :skew(:ptp, size, true)]
+    :remove_all => Source.all.map(source => Step.remove(source))
+    else => [step]
+  }
+}
+
+test "the source is the one that a slow model selects, at every poll" (
+  stay: Stay,
+  steps: List<(Step, Source, Pause)>,
+) {
+  var bench = Bench(1_800_000_000 * second), model = Chooser { source: :gps }
+  model.check(edit bench, :dwell(stay))
+  for (step, mended, pause) in steps {
+    // A source that's mended gives the clock something to prefer.
+    mending: List<Step> = [:reconnect(mended), :skew(mended, :zero, true), :delay(mended, :zero)]
+    for each in ([step] + mending + [:wait(pause)]).flat_map(each => one_poll_at_a_time(each)) {
+      model.check(edit bench, each)
+    }
   }
 }
