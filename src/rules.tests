@@ -380,9 +380,35 @@ test "whatever came before, the clock learns its drift from any source that it c
   bench.set_room(room)
   while bench.oscillator.temperature != room { bench.advance(second) }
 
-  minutes = if bench.appliance.selector.selected?.source == :ntp { 80 } else { 3 }
-  bench.advance(minutes * 60 * second)
+  check_learns_drift(bench)
+}
+
+fn seconds_to_learn(bench: Bench) -> Int {
+  60 * if bench.appliance.selector.selected?.source == :ntp { 80 } else { 3 }
+}
+
+fn check_learns_drift(take bench: Bench) {
+  first = bench.appliance.selector
+  bench.advance(seconds_to_learn(bench) * second)
+
+  // If a dwell has run out meanwhile, the time to learn counts from the change of source.
+  later = bench.appliance.selector
+  if first.ticks_on_source < first.dwell and later.selected?.source != first.selected?.source {
+    bench.advance(max(0, seconds_to_learn(bench) - later.ticks_on_source) * second)
+  }
+
   expect gain_in_holdover(bench) is some(gain) and gain.abs() <= 50 * 100
+}
+
+test "the clock learns its drift from ntp, once a dwell on a delayed source has run out" {
+  var bench = Bench(1_800_000_000 * second)
+  bench.set_dwell(3)
+  for source in [Source.gps, :galileo, :ptp, :irig] { bench.stage(source, :delay(second - 1)) }
+  expect bench.appliance.selector.selected?.source == :gps
+  check_learns_drift(bench)
+
+  bench.advance(4 * second)
+  expect bench.appliance.selector.selected?.source == :ntp
 }
 
 test "the drift that status shows is the one that the clock cancels" (steps: List<(Step, Pause)>) {
