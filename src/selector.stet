@@ -12,7 +12,7 @@ pub type Selector {
   pub readonly ordered: Source? = none,
 
   pub readonly dwell: Dwell,
-  pub readonly ticks_on_source: Int = 0,  // since the last change of source, whatever the dwell
+  pub readonly ticks_on_source: Size = 0,  // since the last change of source, whatever the dwell
 }
   // The clock never follows a source that the majority contradicts.
   claim if @selected is some(reading) {
@@ -61,22 +61,19 @@ pub fn Selector.new(dwell: Dwell = 0) -> Selector { Selector { dwell } }
 pub fn Selector.tick(edit self, take readings: List<Reading>) {
   claim @readings == old readings and @ordered == old @ordered
 
-  @ticks_on_source += 1
-  @hear(readings)
+  @reconsider(readings, @ticks_on_source + 1, @dwell)
 }
 
 // Takes in a new poll.
 pub fn Selector.hear(edit self, take readings: List<Reading>) {
   claim @readings == old readings and @ordered == old @ordered
 
-  @readings = readings
-  @reconsider()
+  @reconsider(readings, @ticks_on_source, @dwell)
 }
 
 // It applies at once, to the count that's already running.
 pub fn Selector.set_dwell(edit self, dwell: Dwell) {
-  @dwell = dwell
-  @reconsider()
+  @reconsider(@readings, @ticks_on_source, dwell)
 }
 
 // Carries out an order to follow a source, or says why it's refused.
@@ -93,7 +90,7 @@ pub fn Selector.follow(edit self, source: Source) -> Refusal? {
     :unconfirmed => :unconfirmed(dispute)
     :confirmed => {
       @ordered = source
-      @select(reading)
+      select(edit @selected, edit @ticks_on_source, reading)
       none
     }
   }
@@ -103,7 +100,7 @@ pub fn Selector.cancel_order(edit self) {
   claim @ordered is none and @readings == old @readings
 
   @ordered = none
-  @select(choose(@readings, ordered: none, kept: none))
+  select(edit @selected, edit @ticks_on_source, choose(@readings, ordered: none, kept: none))
 }
 
 pub fn Selector.reading_from(self, source: Source) -> Reading? {
@@ -113,14 +110,19 @@ pub fn Selector.reading_from(self, source: Source) -> Reading? {
   @readings.first_where(reading => reading.source == source)
 }
 
-fn Selector.reconsider(edit self) {
-  kept = if @ticks_on_source < @dwell { @selected?.source } else { none }
-  @select(choose(@readings, @ordered, kept))
+// What a choice depends on has to change together with it, or the claims on Selector wouldn't hold.
+fn Selector.reconsider(edit self, take readings: List<Reading>, ticks: Size, dwell: Dwell) {
+  @readings = readings
+  @ticks_on_source = ticks
+  @dwell = dwell
+
+  kept = if ticks < dwell { @selected?.source } else { none }
+  select(edit @selected, edit @ticks_on_source, choose(@readings, @ordered, kept))
 }
 
-fn Selector.select(edit self, reading: Reading?) {
-  if reading?.source != @selected?.source { @ticks_on_source = 0 }
-  @selected = reading
+fn select(edit selected: Reading?, edit ticks_on_source: Size, reading: Reading?) {
+  if reading?.source != selected?.source { ticks_on_source = 0 }
+  selected = reading
 }
 
 // Of the sources that a majority confirms, it prefers the ordered one, and then the one that's
