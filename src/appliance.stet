@@ -60,7 +60,7 @@ pub fn Appliance.new(dwell: Dwell = 0) -> Appliance { Appliance { selector: Sele
 // Begins the oscillator's next second, with a poll that was taken at that instant. The first poll
 // to find a majority puts the clock in service.
 pub fn Appliance.tick(edit self, take readings: List<Reading>, temperature: Temperature) {
-  claim @selector.readings == old readings
+  claim @selector.readings == old readings and @selector.dwells_from(old @selector, ticks: 1)
   claim @fixes.count == old @fixes.count + Int(majority_agrees(old readings))
   claim if majority_agrees(old readings) { @servo?.last_fix == @servo?.dial.start }
 

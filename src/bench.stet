@@ -43,6 +43,10 @@ pub type Bench {
     @appliance.selector.ordered == old @appliance.selector.ordered
   }
 
+  claim every method except [set_dwell] {
+    @appliance.selector.dwell == old @appliance.selector.dwell
+  }
+
   // The clock votes on the references as they're staged now, and on a poll from this second.
   claim any polled_at in @second_began..=@now {
     @references.could_give(@appliance.selector.readings, polled_at)
@@ -92,6 +96,7 @@ pub spec fn Bench.is_staged_as(self, earlier: Bench) -> Bool {
   @references == earlier.references
     and @oscillator.room == earlier.oscillator.room
     and @appliance.selector.ordered == earlier.appliance.selector.ordered
+    and @appliance.selector.dwell == earlier.appliance.selector.dwell
     and @ntp_limit == earlier.ntp_limit
     and @ntp_fault == earlier.ntp_fault
 }
@@ -173,6 +178,8 @@ pub fn Bench.count_ntp_request(edit self) { @ntp_requests += 1 }
 // The clock polls at once, so that a test needn't wait for a tick to see what it makes of the
 // fault.
 pub fn Bench.stage(edit self, source: Source, fault: Fault) {
+  claim @appliance.selector.dwells_from(old @appliance.selector, ticks: 0)
+
   @references.stage(source, fault)
   @appliance.hear(@references.poll(@now, edit @noise))
 }
@@ -181,7 +188,8 @@ pub fn Bench.stage(edit self, source: Source, fault: Fault) {
 // majority. That's the way to set a clock that's too far off to correct gradually.
 pub fn Bench.restart(edit self) {
   claim @boot == old @boot + 1
-  claim @appliance.servo is none and @appliance.selector.ordered is none
+  claim @appliance.servo is none and @appliance.selector.has_chosen_afresh()
+  claim @appliance.selector.ticks_on_source == 0
 
   @appliance = Appliance(@appliance.selector.dwell)
   @boot += 1
@@ -191,13 +199,24 @@ pub fn Bench.restart(edit self) {
 pub fn Bench.follow(edit self, source: Source) -> Refusal? {
   claim is_right_answer(result, old @appliance.selector.readings, source)
   claim if result is none { @appliance.obeys(source) } else { identical(self, old self) }
+  claim @appliance.selector.counts_from(old @appliance.selector, ticks: 0)
 
   @appliance.follow(source)
 }
 
-pub fn Bench.cancel_order(edit self) { @appliance.cancel_order() }
+pub fn Bench.cancel_order(edit self) {
+  claim @appliance.selector.has_chosen_afresh()
+  claim @appliance.selector.counts_from(old @appliance.selector, ticks: 0)
 
-pub fn Bench.set_dwell(edit self, dwell: Dwell) { @appliance.set_dwell(dwell) }
+  @appliance.cancel_order()
+}
+
+pub fn Bench.set_dwell(edit self, dwell: Dwell) {
+  claim @appliance.selector.dwell == dwell
+  claim @appliance.selector.dwells_from(old @appliance.selector, ticks: 0)
+
+  @appliance.set_dwell(dwell)
+}
 
 pub fn Bench.stamp(edit self) -> Stamp? {
   claim (result is none) == (old @appliance.servo is none)
@@ -214,6 +233,7 @@ pub fn Bench.true_error(self) -> Int? { (try @appliance.servo).dial.shown(@fract
 fn Bench.begin_next_second(edit self) {
   claim @now == old @second_began + (old @oscillator).second_length() and @second_began == @now
   claim @references == old @references and @recovers_from(old self) and @holds_over_from(old self)
+  claim @appliance.selector.dwells_from(old @appliance.selector, ticks: 1)
 
   @second_began += @oscillator.second_length()
   @now = @second_began

@@ -80,18 +80,21 @@ pub spec fn is_right_reply(reply: [u8], request: Request, before: Bench, after: 
       == faults_after(request, source, before.references.faults_of(source))
   }
 
-  is_staged and sets_up_ntp(request, before, after) and match request {
-    :valid(id, :time) => answers_poll(reply, id, before, after)
-    :valid(id, :follow(target)) => answers_order(reply, id, target.source, before, after)
-    :valid(id, :auto) => says_ok(reply, id) and after.appliance.selector.ordered is none
-    :valid(id, :restart) => says_ok(reply, id) and after.boot == before.boot + 1
-    :valid(id, :skip(skip)) => answers_skip(reply, id, skip.seconds, before, after)
-    :valid(id, :temperature(room)) =>
-      says_ok(reply, id) and after.oscillator.room == 10 * room.celsius
-    :valid(id, :skew(_) | :delay(_) | :remove(_) | :reconnect(_)) => says_ok(reply, id)
-    :valid(id, :dwell(_) | :ntp_limit(_) | :ntp_fault(_)) => says_ok(reply, id)
-    :valid(_, :status) | :bad(_, _) => identical(after, before)
-  }
+  is_staged
+    and sets_up_ntp(request, before, after)
+    and keeps_dwell(request, before, after)
+    and match request {
+      :valid(id, :time) => answers_poll(reply, id, before, after)
+      :valid(id, :follow(target)) => answers_order(reply, id, target.source, before, after)
+      :valid(id, :auto) => says_ok(reply, id) and after.appliance.selector.ordered is none
+      :valid(id, :restart) => says_ok(reply, id) and after.boot == before.boot + 1
+      :valid(id, :skip(skip)) => answers_skip(reply, id, skip.seconds, before, after)
+      :valid(id, :temperature(room)) =>
+        says_ok(reply, id) and after.oscillator.room == 10 * room.celsius
+      :valid(id, :skew(_) | :delay(_) | :remove(_) | :reconnect(_)) => says_ok(reply, id)
+      :valid(id, :dwell(_) | :ntp_limit(_) | :ntp_fault(_)) => says_ok(reply, id)
+      :valid(_, :status) | :bad(_, _) => identical(after, before)
+    }
 }
 
 // A reference's faults change as they're asked to, and in no other way.
@@ -113,6 +116,21 @@ spec fn sets_up_ntp(request: Request, before: Bench, after: Bench) -> Bool {
   after.ntp_limit == limit
     and after.ntp_fault == fault
     and after.ntp_requests == before.ntp_requests
+}
+
+// The dwell changes only as it's asked to. Only an order or a restart cuts it short, and only a
+// skip lets ticks pass.
+spec fn keeps_dwell(request: Request, before: Bench, after: Bench) -> Bool {
+  earlier = before.appliance.selector
+  selector = after.appliance.selector
+  dwell = if request is :valid(_, :dwell(asked)) { asked.seconds } else { earlier.dwell }
+  selector.dwell == dwell and match request {
+    :valid(_, :follow(_)) => selector.counts_from(earlier, ticks: 0)
+    :valid(_, :auto) => selector.has_chosen_afresh() and selector.counts_from(earlier, ticks: 0)
+    :valid(_, :restart) => selector.has_chosen_afresh() and selector.ticks_on_source == 0
+    :valid(_, :skip(_)) => true
+    else => selector.dwells_from(earlier, ticks: 0)
+  }
 }
 
 spec fn answers_skip(reply: [u8], id: Int?, seconds: Int, before: Bench, after: Bench) -> Bool {

@@ -30,6 +30,37 @@ pub type Selector {
     }
   }
 
+  // Once the dwell is over, as one of 0 always is, the choice owes nothing to earlier ones.
+  claim if @ticks_on_source >= @dwell { @selected == choose(@readings, @ordered, kept: none) }
+
+  claim every method except [set_dwell, reconsider] { @dwell == old @dwell }
+
+// The count begins again just when the source changes. `ticks` have passed since `earlier`.
+pub spec fn Selector.counts_from(self, earlier: Selector, ticks: Int) -> Bool {
+  is_same = @selected?.source == earlier.selected?.source
+  @ticks_on_source == if is_same { earlier.ticks_on_source + ticks } else { 0 }
+}
+
+// And until the dwell is over, the source changes only to an ordered one, or because no majority
+// confirms it.
+pub spec fn Selector.dwells_from(self, earlier: Selector, ticks: Int) -> Bool {
+  source = earlier.selected?.source
+  must_stay = earlier.ticks_on_source + ticks < @dwell and @confirms(source)
+  is_ordered = @ordered is not none and @selected?.source == @ordered
+  @counts_from(earlier, ticks) and (@selected?.source == source or is_ordered or not must_stay)
+}
+
+spec fn Selector.confirms(self, source: Source?) -> Bool {
+  any reading in @readings {
+    reading.source == source and majority_confirms(@readings, reading.time)
+  }
+}
+
+// It has no order, and has chosen as it would with no dwell.
+pub spec fn Selector.has_chosen_afresh(self) -> Bool {
+  @ordered is none and @selected == choose(@readings, ordered: none, kept: none)
+}
+
 // A source's reading, and the readings that contradict it.
 pub data Dispute { reading: Reading, opponents: List<Reading> }
 
@@ -60,6 +91,7 @@ pub fn Selector.new(dwell: Dwell = 0) -> Selector { Selector { dwell } }
 // Counts a tick, and takes in its poll.
 pub fn Selector.tick(edit self, take readings: List<Reading>) {
   claim @readings == old readings and @ordered == old @ordered
+  claim @dwells_from(old self, ticks: 1)
 
   @reconsider(readings, @ticks_on_source + 1, @dwell)
 }
@@ -67,12 +99,15 @@ pub fn Selector.tick(edit self, take readings: List<Reading>) {
 // Takes in a new poll.
 pub fn Selector.hear(edit self, take readings: List<Reading>) {
   claim @readings == old readings and @ordered == old @ordered
+  claim @dwells_from(old self, ticks: 0)
 
   @reconsider(readings, @ticks_on_source, @dwell)
 }
 
 // It applies at once, to the count that's already running.
 pub fn Selector.set_dwell(edit self, dwell: Dwell) {
+  claim @dwell == dwell and @dwells_from(old self, ticks: 0)
+
   @reconsider(@readings, @ticks_on_source, dwell)
 }
 
@@ -82,6 +117,7 @@ pub fn Selector.follow(edit self, source: Source) -> Refusal? {
   claim @readings == old @readings
   claim if result is none { @ordered == source and @selected?.source == source }
   claim if result is not none { identical(self, old self) }
+  claim @counts_from(old self, ticks: 0)
 
   reading = @reading_from(source) else return :silent
   dispute = Dispute { reading, opponents: vote.opponents(@readings, reading.time) }
@@ -97,7 +133,8 @@ pub fn Selector.follow(edit self, source: Source) -> Refusal? {
 }
 
 pub fn Selector.cancel_order(edit self) {
-  claim @ordered is none and @readings == old @readings
+  claim @has_chosen_afresh() and @readings == old @readings
+  claim @counts_from(old self, ticks: 0)
 
   @ordered = none
   select(edit @selected, edit @ticks_on_source, choose(@readings, ordered: none, kept: none))
