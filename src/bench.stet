@@ -107,6 +107,23 @@ pub spec fn Bench.holds_over_from(self, earlier: Bench) -> Bool {
   @appliance.fixes == earlier.appliance.fixes
 }
 
+// A source that's right, as most of the others are, is kept for the whole of its dwell, however
+// they're delayed. Only an order could take the clock off it.
+pub spec fn Bench.stays_since(self, earlier: Bench) -> Bool {
+  source = earlier.appliance.selector.selected?.source else return true
+  is_safe = earlier.references.is_right(source)
+    and earlier.references.are_most_right()
+    and earlier.appliance.selector.ordered is none
+  if not is_safe or @now >= earlier.dwell_ends() { return true }
+  @appliance.selector.selected?.source == source and @dwell_ends() >= earlier.dwell_ends()
+}
+
+// The earliest true time at which the dwell can be over.
+spec fn Bench.dwell_ends(self) -> Int {
+  ticks_left = @appliance.selector.dwell - @appliance.selector.ticks_on_source
+  @second_began + ticks_left * (second - datasheet.max_drift)
+}
+
 // How long right references may need to make up for wrong ones. Whenever it's 0, `stamp` promises
 // that the true time is within the bound.
 pub spec fn Bench.time_to_recover(self) -> Int {
@@ -144,11 +161,11 @@ pub fn Bench.new(now: Int) -> Bench {
 // Lets this many nanoseconds of true time pass.
 pub fn Bench.advance(edit self, elapsed: Int) {
   require elapsed >= 0
-  claim @now == old @now + elapsed and @is_staged_as(old self)
+  claim @now == old @now + elapsed and @is_staged_as(old self) and @stays_since(old self)
 
   end = @now + elapsed
   while end - @second_began >= @oscillator.second_length() {
-    invariant old @now <= @now <= end and @is_staged_as(old self)
+    invariant old @now <= @now <= end and @is_staged_as(old self) and @stays_since(old self)
     invariant @carries_on_from(old self) and @recovers_from(old self) and @holds_over_from(old self)
 
     @begin_next_second()
@@ -234,6 +251,7 @@ fn Bench.begin_next_second(edit self) {
   claim @now == old @second_began + (old @oscillator).second_length() and @second_began == @now
   claim @references == old @references and @recovers_from(old self) and @holds_over_from(old self)
   claim @appliance.selector.dwells_from(old @appliance.selector, ticks: 1)
+  claim @stays_since(old self)
 
   @second_began += @oscillator.second_length()
   @now = @second_began

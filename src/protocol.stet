@@ -128,7 +128,7 @@ spec fn keeps_dwell(request: Request, before: Bench, after: Bench) -> Bool {
     :valid(_, :follow(_)) => selector.counts_from(earlier, ticks: 0)
     :valid(_, :auto) => selector.has_chosen_afresh() and selector.counts_from(earlier, ticks: 0)
     :valid(_, :restart) => selector.has_chosen_afresh() and selector.ticks_on_source == 0
-    :valid(_, :skip(_)) => true
+    :valid(_, :skip(_)) => after.stays_since(before)
     else => selector.dwells_from(earlier, ticks: 0)
   }
 }

@@ -34,6 +34,10 @@ spec fn References.is_wrong(self, source: Source) -> Bool {
   @answers(source) and @faults_of(source).skew != 0
 }
 
+pub spec fn References.is_right(self, source: Source) -> Bool {
+  @answers(source) and @faults_of(source).skew == 0
+}
+
 spec fn References.is_healthy(self, source: Source) -> Bool { @faults_of(source) == Faults {} }
 
 // "Most" is of those that answer.
@@ -83,6 +87,14 @@ pub fn References.poll(self, now: Int, edit noise: random.Rng) -> List<Reading> 
   }
 
   claim if @are_most_right() { vote.agreed_time(result) is not none }
+  claim if @are_most_right() { majority_allows(result, now) }
+  claim every source: Source {
+    if @is_right(source) {
+      any each in result {
+        each.source == source and each.time.low <= now <= each.time.high
+      }
+    }
+  }
 
   // While most have no fault, the time that they agree on is no vaguer than ntp's reading.
   claim if @are_most_healthy() {
