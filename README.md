@@ -46,9 +46,10 @@ over 1,024 bytes, isn't a JSON object with an `op`, or repeats a field's name.
 | `op` | Fields | What it does |
 |-|-|-|
 | `time` | | Returns a timestamp, its error bound and the selected source. |
-| `status` | | Returns each reference's verdict and faults, the learned drift, and the simulation's true time, error and drift. It also has `ntp_fault`, `ntp_limit_ns` and `ntp_requests`, which counts NTP requests since the server began, answered or not. |
+| `status` | | Returns each reference's verdict and faults, the learned drift, and the simulation's true time, error and drift. It also has `dwell_seconds`, `ntp_fault`, `ntp_limit_ns` and `ntp_requests`, which counts NTP requests since the server began, answered or not. |
 | `follow` | `source` | Orders a change of source. Whenever no majority confirms that source, the clock chooses for itself, and it goes back when one does. |
 | `auto` | | Cancels the order. The clock then selects the most exact reading in the largest group that agrees. |
+| `dwell` | `seconds` | Sets how long the clock stays on a source, in whole seconds from 0 to 3,600. It starts at 0, and outlasts a `restart`. |
 | `restart` | | Takes the clock out of service until a majority agrees at one of its ticks, which are a second apart, and then sets it in one step. |
 | `skew` | `source`, `ns` | Makes a reference wrong by this much, up to 10^18 either way. 0 mends it. |
 | `delay` | `source`, `ns` | Delays its answers, which makes it late and less exact by half as much. From a second up, it's silent. 0 mends it. |
@@ -85,6 +86,22 @@ and do nothing. A new socket may be given the port of one that has just closed, 
 caller's ids at a random number. The server remembers the last 10,000 changes, from all callers.
 `time` and `status` are always answered afresh. UDP can reorder replies, so use ids to put
 timestamps in the order that you asked for them.
+
+## Staying on a source
+
+With gps skewed by 500 ns, noise moves the clock between gps and galileo every other second or so.
+After `{"op":"dwell","seconds":60}`, it moves once a minute at most.
+
+Once the clock has selected a source, it keeps it until that many of its ticks have passed, even if
+it would now prefer another. It steers by that source, and `time`, `status` and NTP replies all name
+it. After that, it chooses as it does with no dwell.
+
+- The count begins again at every change of source, whatever caused it, and not when the same source
+  is chosen again. A new dwell applies at once, to the count that's already running.
+- Orders don't wait. `follow` and `auto` act at once, and so does the return to an ordered source.
+- A source is left at once if it stops answering, or if no majority confirms it. So the dwell never
+  holds one that the majority contradicts, and a tie still means holdover.
+- After holdover or a restart, the clock chooses afresh.
 
 ## NTP
 
@@ -133,6 +150,13 @@ Proved, for any run of requests, from a parsed request to the JSON that's sent b
   an order, which does nothing and gets the remembered reply.
 - Until an order is replaced, canceled or lost in a restart, the clock follows that source whenever
   a majority confirms it.
+- The dwell changes only when a request asks, and as it asks. At each tick and each request, the
+  count begins again just when the source changes or the clock restarts. Until it reaches the dwell,
+  a source that a majority confirms is left only for an ordered one, an `auto` or a restart.
+- So with no order in force, a source that answers with no skew is kept for its whole dwell while
+  more than half of the answering references have none, whatever their delays.
+- Once the dwell is over, as one of 0 always is, the source depends only on the latest poll and the
+  order. So it does just after an `auto` or a restart.
 - The true time is within the stated bound, unless time has passed while more than half of the
   answering references were skewed. It's within it again after a restart, or after three minutes in
   which more than half of them have no skew, whatever their delays and the temperature do.
@@ -149,8 +173,8 @@ Proved of the NTP port, from a datagram's bytes to the bytes that are sent back:
 - Within one boot, a receive or transmit timestamp is later than all that were made before it, for
   either port. NTP's rounding and wrap keep that order, for timestamps under 68 years apart. The
   dispersion beside them shrinks only if the error bound does.
-- No request there gives an order, stages a fault or restarts the clock. The NTP fault and limit
-  change only when a JSON request asks, and as it asks.
+- No request there gives an order, stages a fault, sets the dwell or restarts the clock. The NTP
+  fault and limit change only when a JSON request asks, and as it asks.
 
 Where the proofs stop:
 - They're about this simulation. The true time is the bench's, and the drift and noise are those of
@@ -169,6 +193,7 @@ Only tested:
   less exact.
 - That the bound is small, how closely the clock follows its source and learns its drift, how evenly
   timestamps advance between ticks, and which source it prefers when it chooses for itself.
+- That a dwell is from 0 to 3,600 seconds, and starts at 0.
 - That the bench keeps up with real time, which datagrams are remembered and for how long, and
   callers who act at once.
 - Opening the ports, which protocol each speaks, the limit of 1,024 bytes, and that replies leave in
