@@ -5,7 +5,7 @@
   leave early only for an order or a silence. But rule 4 outranks it, so a source that the majority
   contradicts is left at once. Here so is one that's merely `unconfirmed`, as it is under an order,
   since SPEC.md discards references that disagree with the majority. So a tie still means holdover,
-  and a source on the edge of the majority can be left early, though not returned to early.
+  and a source on the edge of the majority can be left early. Its replacement then has a full dwell.
 
 ## Rules that must always hold
 1. While the clock is in service, every timestamp is later than the one before.
@@ -64,8 +64,8 @@
 - An hour of holdover needn't give an exact bound. After healthy references it's about 65 or 83 µs,
   depending on the second in which it begins.
 - The steering also learns the drift from the selected source, however vague the others are. At a
-  steady temperature it's within 50 ns a second after three minutes, or 80 minutes on ntp. Meanwhile
-  it keeps an earlier, sharper measurement, unless that's contradicted.
+  steady temperature it's within 50 ns a second after three minutes on it, or 80 minutes on ntp.
+  Meanwhile it keeps an earlier, sharper measurement, unless that's contradicted.
 - In holdover the clock keeps cancelling its learned drift, but stops any correction in progress.
   That's the drift that `status` shows, with an error that covers all that the bound allows for.
 - A restart forgets the order and the learned drift. Staged faults, the temperature, the dwell, the
