@@ -133,54 +133,69 @@ reference called `ntp`.
 
 ## What's proved, and what's only tested
 
-Proved, for any run of requests, from a parsed request to the JSON that's sent back:
-- Within one boot, each timestamp is later than all before it. A poll is refused only until the
-  clock has been set, and is never answered from memory.
-- Only a `restart` request replaces the appliance, and then `boot` rises by one.
-- From one reply to a later one in the same boot, the error bound doesn't shrink, unless a majority
-  agreed at one of the clock's ticks between them. So a tie counts as having no reference. None
-  agrees while no reference answers.
-- A fault, a temperature or a skip is staged as it was asked for, unless it's a remembered copy. From
-  then on, the clock votes on one reading from each reference that answers, with its skew and delay.
-- The selected source is one of a majority that agree, and never one that a majority contradicts.
-  There's none just when no majority agrees, and a poll's `mode` and `source` say so.
-- An order is carried out just when its source is one of such a majority. Any other is refused with
-  the right `error`, and changes nothing. A `disagreement` names exactly the readings that
-  contradict the source, each with its offset and tolerance. The exception is a remembered copy of
-  an order, which does nothing and gets the remembered reply.
-- Until an order is replaced, canceled or lost in a restart, the clock follows that source whenever
-  a majority confirms it.
-- The dwell changes only when a request asks, and as it asks. At each tick and each request, the
-  count begins again just when the source changes or the clock restarts. Until it reaches the dwell,
-  a source that a majority confirms is left only for an ordered one, an `auto` or a restart.
-- So with no order in force, a source that answers with no skew is kept for its whole dwell while
-  more than half of the answering references have none, whatever their delays.
-- Once the dwell is over, as one of 0 always is, the source depends only on the latest poll and the
-  order. So it does just after an `auto` or a restart.
-- The true time is within the stated bound, unless time has passed while more than half of the
-  answering references were skewed. It's within it again after a restart, or after three minutes in
-  which more than half of them have no skew, whatever their delays and the temperature do.
-- While more than half of the answering references have no fault, they agree on a time, and it's no
-  vaguer than a healthy ntp's reading.
-- From tick to tick, the clock gains or loses at most 1 part in 1,900 of the true time.
+These are proved of the JSON port, for any run of requests. A remembered copy of a change is the
+exception to the rules on changes: it does nothing, and gets the first reply.
 
-Proved of the NTP port, from a datagram's bytes to the bytes that are sent back:
-- A datagram that's too short, or has the wrong mode or version, gets no reply. A request is counted
-  once, and any reply is as the section above says, except that the sources' ids and `HOLD` are
-  only tested.
+The time:
+- Within one boot, each timestamp is later than all before it. A `time` request is refused only
+  while the clock is out of service, and never gets a remembered reply.
+- Only a `restart` request restarts the clock, and then `boot` rises by one.
+- Within one boot, from tick to tick, the clock gains or loses at most 1 part in 1,900 of the true
+  time.
+
+The error bound:
+- Within one boot, the bound shrinks between two replies only if a majority agreed at a tick between
+  them. So it can't shrink during a tie, or while no reference answers.
+- The true time is within the bound, unless time has passed while more than half of the answering
+  references were skewed.
+- Once more than half of them have no skew again, the true time is back within the bound after three
+  minutes or a restart, whatever their delays and the temperature do.
+
+The references:
+- A `skew`, `delay`, `remove`, `reconnect` or `skip` does what it asks, and `temperature` sets the
+  room. The clock votes on one reading from each reference that answers, with its skew and delay.
+- While more than half of the answering references have no fault, a majority agrees on the time, to
+  within a healthy ntp's accuracy.
+
+The source:
+- The selected source is one of a majority that agree, and never one that a majority contradicts.
+  The clock has a source whenever a majority agrees, and the reply to `time` has the right `mode`
+  and `source`.
+- An order is carried out if a majority confirms its source. Any other is refused with the right
+  `error`, and changes nothing. A `disagreement` names exactly the readings that contradict the
+  source, each with its offset and tolerance.
+- While an order is in force, its source is selected whenever a majority confirms it.
+
+The dwell:
+- Only a `dwell` request changes the dwell, and as it asks. The count of ticks begins again when the
+  source changes or the clock restarts, and at no other time.
+- Until the dwell is over, a source that a majority confirms is left only for an ordered source, an
+  `auto` or a restart. A majority always confirms a source that answers with no skew, if more than
+  half of the answering references have none, whatever their delays.
+- Once the dwell is over, or if it's 0, the source depends only on the references' latest readings
+  and any order. The same is true just after an `auto` or a restart.
+
+These are proved of the NTP port, from a datagram's bytes to the bytes that are sent back:
+- A datagram that's too short, or has the wrong mode or version, gets no reply. Any reply is as the
+  section on NTP says, except that the spelling of the sources' ids and `HOLD` is only tested.
 - A reply with leap 0 comes only from a clock that's in service and within the limit, and its
   dispersion is at least the error bound.
 - Within one boot, a receive or transmit timestamp is later than all that were made before it, for
   either port. NTP's rounding and wrap keep that order, for timestamps under 68 years apart. The
   dispersion beside them shrinks only if the error bound does.
-- No request there gives an order, stages a fault, sets the dwell or restarts the clock. The NTP
-  fault and limit change only when a JSON request asks, and as it asks.
+- No NTP request gives an order, stages a fault, sets the dwell or restarts the clock. Only
+  `ntp_fault` and `ntp_limit` requests change the NTP fault and limit, and as they ask.
 
 Where the proofs stop:
-- They're about this simulation. The true time is the bench's, and the drift and noise are those of
-  its oscillator and references.
-- The claims take the poll's timeout, the last date and each source's accuracy from the code. That
-  those have the values above is only tested.
+- They're about this simulation: its true time, its oscillator's drift and its references' noise.
+- They say what carrying out a request does. That the server carries out each request just once, and
+  changes no other setting as it takes in a JSON request, is only tested.
+- They say which source is selected and named. That the clock steers by it is only tested.
+- An order should last until it's replaced, canceled or lost in a restart, and only `follow` should
+  give one. The room should stay as it was set. That other requests leave these two alone isn't
+  proved, and is only partly tested.
+- They take from the code the delay at which a reference is silent, the last date and each source's
+  accuracy. That those have the values above is only tested.
 - They say what a reply holds if one is sent, and not that one is. They trust Stet's `shared_state`
   to keep the state from one request to the next.
 
@@ -188,13 +203,13 @@ Checked as it runs: no number overflows or leaves its range. A check that fails 
 never a wrong answer.
 
 Only tested:
-- Reading a request, the names of a reply's fields, and how `time` spells the date in `time_ns`.
-- The replies to `status` and to a bad request, and that a delay makes a reading late as well as
-  less exact.
+- Reading a JSON request, the names of a reply's fields, and how the date is written in `time`.
+- The replies to `status` and to a bad request.
+- That the crystal follows the room, and that a delay makes a reading late as well as less exact.
 - That the bound is small, how closely the clock follows its source and learns its drift, how evenly
   timestamps advance between ticks, and which source it prefers when it chooses for itself.
-- That a dwell is from 0 to 3,600 seconds, and starts at 0.
-- That the bench keeps up with real time, which datagrams are remembered and for how long, and
+- The ranges of the dwell and the NTP limit, and the values that they start at.
+- That the simulation keeps up with real time, which datagrams are remembered and for how long, and
   callers who act at once.
 - Opening the ports, which protocol each speaks, the limit of 1,024 bytes, and that replies leave in
   the order in which they were made.
