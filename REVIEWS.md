@@ -83,3 +83,94 @@ In a scratch copy, `stet prove` still passed with each of these slips. README.md
 | The clock steers by the majority's time, and not by the source that it names. | Yes |
 | Each JSON request clears the dwell and the NTP fault, and is then carried out twice. | Yes |
 | Each NTP request is counted twice. | Yes |
+
+## 2027-01-08, again, at a4c2534
+
+I found one more bug in the learned drift, and a wrong figure in NOTES.md.
+
+### Bug: a jump in gps's time is learned as drift, while the clock follows gps
+
+The bug above has ntp as the source, and a delay on it. This one needs neither. Send each case to a
+new server, without pausing. The temperature is steady, and the real drift is about 1,800 ppb.
+
+**A. gps is unplugged, mended and plugged back in, with only ntp beside it.**
+
+    {"op":"remove","source":"galileo"}
+    {"op":"remove","source":"ptp"}
+    {"op":"remove","source":"irig"}
+    {"op":"delay","source":"gps","ns":60000}
+    {"op":"skip","seconds":600}
+    {"op":"remove","source":"gps"}
+    {"op":"skip","seconds":2}
+    {"op":"delay","source":"gps","ns":0}
+    {"op":"reconnect","source":"gps"}
+    {"op":"skip","seconds":60}
+
+**B. Two orders, with four healthy references.** Delay gps by 60,000 ns, skip 630, follow ntp,
+skip 2, follow gps, and skip 30.
+
+**C. A small skew, with no change of source.** Remove galileo, ptp and irig, delay ntp by
+1,000,000 ns, skip 600, skew gps by 10,000 ns, and skip 60.
+
+After each, ask for `status`. Then remove all five, skip 3,600 seconds, and ask again.
+
+**The right answer** is a `drift_ppb` within 50 of 1,800. Neither the crystal's rate nor gps's has
+changed, and the clock had already learned the drift. NOTES.md says that it's within 50 ns a second
+after three minutes on a source, "however vague the others are", and in C the clock has been on gps
+for eleven. Before three minutes, as in A and B, it should keep what it had learned.
+
+**The program** gives the rows in bold. Under each is a near miss, which it gets right.
+
+| Case | `drift_ppb` | Error after the holdover |
+|-|-|-|
+| **A** | **1,315** | **1,747 µs fast** |
+| A, with gps left plugged in | 1,799 | 4 µs fast |
+| **B** | **2,298** | **1,823 µs late** |
+| B, with no order to follow ntp | 1,800 | 30 µs late |
+| **C** | **1,633** | **612 µs fast** |
+| C, with twice the skew | 1,801 | 16 µs fast |
+
+- Begun at each second of a minute, A and B went wrong 54 times of 60, and C every time.
+- In A, delays of 10, 60 and 99 µs did it, by up to 827 ppb, and so did 30 or 300 seconds unplugged.
+  In C, skews from 4 to 12 µs did.
+- C needs no skew or removal. Delay galileo, ptp and irig by 1 ms, skip 600, delay gps by 16,000 ns
+  and skip 60: `drift_ppb` is 1,932.
+- The wrong drift lasts a minute while the references answer, but for the whole of a holdover that
+  begins in that minute. The stated bound still covers the error.
+
+### A wrong figure in NOTES.md
+
+It says that an hour of holdover after healthy references gives a bound of "about 65 or 83 µs". On a
+new server, skip each of 600 to 779 seconds, remove all five and skip 3,600. The bound ran from 65 to
+76 µs, and was 65 in just 3 of the 180. The owner asks for no exact figure, so only the note is off.
+
+### More for the owner to decide
+
+README.md or NOTES.md allows these too. I saw them all.
+
+8. **A healthy reference that disagrees doesn't widen the bound.** With gps alone and skewed by a
+   second, restart, skip 600, and reconnect galileo. That's a tie. A day later the clock is still a
+   second off, states 0.7 ms, and sends leap 0.
+9. **One second on a wrong survivor erases the learned drift.** After 600 healthy seconds, leave gps
+   alone and skewed by 1,000 ns for one second, and then mend everything. `drift_ppb` is 0 half a
+   minute later, and an hour of holdover from there ends 6.5 ms fast. Without the skew, it's 4 µs off.
+10. **A clock that was set wrongly stays wrong until it's restarted.** Restart with gps alone and a
+    minute fast, skip 2, and mend everything. A day later it's following gps, and is 16.8 seconds
+    fast. The bound and leap 3 say so. Should it restart by itself?
+11. **A repeated `auto` defeats the dwell.** With a dwell of 60, gps skewed by 500 ns and no order, an
+    `auto` each second made 154 changes of source in five minutes.
+12. **An unknown field is ignored.** `{"op":"restart","ID":1}`, sent twice, restarts twice.
+
+### What I tried, on the built server
+
+- The learned drift, which isn't proved. After 19,000 random histories, it was within 24 ppb once the
+  clock had had three quiet minutes on one source, or 80 on ntp. Another 19,000 looked for what
+  spoils a drift that's already learned. Without a skew or a delay, none moved it by 150 ppb.
+- `status` against a model after each of 136,000 changes: the order, and each reference's faults and
+  error. Also that the crystal reaches the room that was set, and `celsius` as it passes zero.
+- 20,000 dates from 1995 to 2058 on both ports, against Python's calendar.
+- Real time, with no skips: a dwell running out, a restart, and the rate of correction between ticks.
+- Floods of each port with polls, junk and oversized datagrams, and of changes with ids. The other
+  port answered within 6 ms, and the clock stayed within 2 µs of the machine's pace. Memory stopped
+  at 25 MB, and fell back to 3 MB when it was idle.
+- The same id and port from two addresses, and wrong command lines.
