@@ -544,8 +544,8 @@ fn set_dwell(seconds: Int) {
   order(json.object().text("op", "dwell").int("seconds", seconds).finish())
 }
 
-fn delay_gps(ns: Int) {
-  order(json.object().text("op", "delay").text("source", "gps").int("ns", ns).finish())
+fn delay(source: Str, ns: Int) {
+  order(json.object().text("op", "delay").text("source", source).int("ns", ns).finish())
 }
 
 test "the dwell starts at 0, and then the clock goes back to a better source at once" {
@@ -579,9 +579,9 @@ test "a source that has had its time is left at once, and orders and a new dwell
   with_server(() => {
     set_dwell(60)
     skip_ahead(100)
-    delay_gps(1_000)
+    delay("gps", 1_000)
     expect source() == "galileo"
-    delay_gps(0)
+    delay("gps", 0)
     expect source() == "galileo"
 
     order(`{"op":"follow","source":"ptp"}`)
@@ -589,11 +589,11 @@ test "a source that has had its time is left at once, and orders and a new dwell
     order(`{"op":"auto"}`)
     expect source() == "gps"
 
-    delay_gps(1_000)
+    delay("gps", 1_000)
     expect source() == "gps"
     set_dwell(0)
     expect source() == "galileo"
-    delay_gps(0)
+    delay("gps", 0)
     expect source() == "gps"
   })
 }
@@ -674,5 +674,62 @@ test "a new dwell that races with a fault ends the same way, whichever comes fir
     requests = [`{"op":"dwell","seconds":0}`, `{"op":"delay","source":"gps","ns":1000}`]
     _ = simulate(only: [], () => tasks.map_index(2, i => send(requests[i], "caller-{i}")))
     expect source() == "galileo"
+  })
+}
+
+// The clock knows its drift at 25 °C, and cancels it through an hour of holdover.
+fn check_holds_over() {
+  before = status()
+  expect 1_750 <= before.at("drift_ppb").int() <= 1_850
+
+  remove(all_sources)
+  skip_ahead(3_600)
+  expect (status().at("true_error_ns").int() - before.at("true_error_ns").int()).abs() < 200_000
+}
+
+test "the drift is kept when a delayed gps is unplugged, mended and plugged back in" {
+  with_server(() => {
+    remove(["galileo", "ptp", "irig"])
+    delay("gps", 60_000)
+    skip_ahead(600)
+    remove(["gps"])
+    skip_ahead(2)
+    delay("gps", 0)
+    reconnect(["gps"])
+    skip_ahead(60)
+    check_holds_over()
+  })
+}
+
+test "the drift is kept through orders from a delayed gps to ntp and back" {
+  with_server(() => {
+    delay("gps", 60_000)
+    skip_ahead(630)
+    order(`{"op":"follow","source":"ntp"}`)
+    skip_ahead(2)
+    order(`{"op":"follow","source":"gps"}`)
+    skip_ahead(30)
+    check_holds_over()
+  })
+}
+
+test "the drift is kept when the clock is ordered onto ntp, and ntp is then delayed" {
+  with_server(() => {
+    skip_ahead(600)
+    order(`{"op":"follow","source":"ntp"}`)
+    skip_ahead(10)
+    delay("ntp", 100_000)
+    skip_ahead(60)
+    check_holds_over()
+  })
+}
+
+test "the drift is kept when the clock falls back to a delayed ntp" {
+  with_server(() => {
+    delay("ntp", 100_000)
+    skip_ahead(600)
+    remove(["gps", "galileo", "ptp", "irig"])
+    skip_ahead(90)
+    check_holds_over()
   })
 }
