@@ -158,5 +158,6 @@ fn Appliance.fix(self) -> Fix? {
   // So the panic below is never reached.
   prove vote.agreed_time(@selector.readings) is not none
   agreed = vote.agreed_time(@selector.readings) else panic("a selected source has a majority")
-  Fix { target: Span.around(selected.time.middle(), selected.source.accuracy), agreed }
+  time = Span.around(selected.time.middle(), selected.source.accuracy)
+  Fix { target: Reading { ..selected, time }, agreed }
 }

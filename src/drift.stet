@@ -4,6 +4,7 @@ import ./datasheet
 import ./oscillator { is_one_second, least_drift, most_drift }
 import ./span { Span }
 import ./units { Temperature, second }
+import ./vote { Reading }
 
 const window_seconds = 60
 
@@ -18,8 +19,8 @@ type Window { began: Span, seconds: Size = 0, temperatures: Span }
 // The average drift over a window, and the temperatures that the crystal had during it.
 type Measurement { drift: Span, temperatures: Span }
 
-// A window on the selected source alone, in which its time has had no gap or jump.
-type Run { window: Window, latest: Span }
+// A window on one source alone, in which its time has had no gap or jump.
+type Run { window: Window, latest: Reading }
 
 pub type Learner {
   window: Window,
@@ -80,27 +81,32 @@ pub fn Learner.tick(edit self, agreed: Span?, temperature: Temperature) {
 
 // Counts the same second against the selected source's time, if there is one. The majority may be
 // far vaguer than that source, and the steering needn't be as sure as the bound.
-pub fn Learner.watch_source(edit self, told: Span?, temperature: Temperature) {
+pub fn Learner.watch_source(edit self, told: Reading?, temperature: Temperature) {
   claim @window == old @window and @trusted == old @trusted
 
   earlier = @run.take()
   now = told else return
-  var window = Window(now, temperature)
-  if earlier is some(run) and average_drift(run.latest, now, 1).overlaps(@drift_at(temperature)) {
+  var window = Window(now.time, temperature)
+  if earlier is some(run) and run.leads_to(now, @drift_at(temperature)) {
     window = run.window
     window.count_second(temperature)
   }
 
   if window.seconds >= window_seconds {
-    measured = window.measure(now)
+    measured = window.measure(now.time)
     if measured.outdoes(@sharpest, temperature) { @sharpest = measured }
 
-    // A noisy source needs a longer run, unless a better one has taken over.
+    // A noisy source needs a longer run.
     is_good = measured.drift.error() + datasheet.max_wander <= max_good_error
-    if is_good or now.width() < window.began.width() { window = Window(now, temperature) }
+    if is_good { window = Window(now.time, temperature) }
   }
 
   @run = Run { window, latest: now }
+}
+
+// Two sources' times may differ by less than their noise, so a change of source always ends a run.
+fn Run.leads_to(self, now: Reading, drift: Span) -> Bool {
+  now.source == @latest.source and average_drift(@latest.time, now.time, 1).overlaps(drift)
 }
 
 // Vague references don't erase what good ones taught. But a good measurement always counts, even if

@@ -5,6 +5,7 @@ import ./drift { Learner, holds_real_drift, makes_progress }
 import ./oscillator { is_one_second }
 import ./span { Span }
 import ./units { Fraction, Temperature, microsecond, second }
+import ./vote { Reading }
 
 // Each second corrects a quarter of the dial's offset, which smooths out a reference's noise.
 const settling_seconds = 4
@@ -15,8 +16,8 @@ const rounding_error = 3
 
 // What a poll that found a majority says about the instant at which it was taken.
 pub data Fix {
-  target: Span,  // the time according to the selected source, give or take its noise
-  agreed: Span,  // every time that no majority rules out
+  target: Reading,  // the time according to the selected source, give or take its noise
+  agreed: Span,     // every time that no majority rules out
 }
 
 pub data Stamp { time: Int, error_bound: Int }
@@ -43,7 +44,7 @@ pub fn Servo.new(fix: Fix, temperature: Temperature) -> Servo {
   }
 
   learner = Learner(fix.agreed, temperature)
-  dial = Dial(fix.target.middle())
+  dial = Dial(fix.target.time.middle())
   Servo {
     dial,
     truth: fix.agreed,
@@ -94,7 +95,7 @@ pub fn Servo.tick(edit self, fix: Fix?, temperature: Temperature) {
 
   var correction = 0
   if fix is some(Fix { target, agreed }) {
-    offset = target.middle() - @dial.end()
+    offset = target.time.middle() - @dial.end()
     correction = (offset / settling_seconds).clamp(-max_correction, max_correction)
     @truth = agreed
     @stated_bound = 0
