@@ -733,3 +733,29 @@ test "the drift is kept when the clock falls back to a delayed ntp" {
     check_holds_over()
   })
 }
+
+test "the drift is kept through a second on a wrong survivor" {
+  with_server(() => {
+    skip_ahead(600)
+    remove(["galileo", "ptp", "irig", "ntp"])
+    skew("gps", 1_000)
+    skip_ahead(1)
+    skew("gps", 0)
+    reconnect(all_sources)
+    skip_ahead(30)
+
+    // The bound still goes back to 10 parts per million.
+    shown = status()
+    expect shown.at("drift_error_ppb").int() == 10_000 + shown.at("drift_ppb").int()
+    check_holds_over()
+  })
+}
+
+test "a restart forgets the drift" {
+  with_server(() => {
+    skip_ahead(600)
+    order(`{"op":"restart"}`)
+    skip_ahead(30)
+    expect status().at("drift_ppb").int() == 0
+  })
+}
