@@ -33,13 +33,14 @@ pub type Appliance {
 
 pub spec data Tally { count: Int }
 
-// The same rule, over any number of calls.
+// The same rule, over any number of calls. Nor does the clock go back to having no learned drift.
 pub spec fn Appliance.carries_on_from(self, earlier: Appliance) -> Bool {
   if @fixes.count < earlier.fixes.count { return false }
   before = earlier.servo else return true
   @servo is some(after)
     and after.dial.latest >= before.dial.latest
     and (@fixes.count > earlier.fixes.count or after.stated_bound >= before.stated_bound)
+    and (after.has_learned() or not before.has_learned())
 }
 
 // `stamp` is the last that the clock has given, and it was given since `earlier`.

@@ -28,6 +28,12 @@ pub type Learner {
   trusted: Measurement? = none,   // what the error bound goes by
   sharpest: Measurement? = none,  // what the steering goes by
 }
+  claim every method { @has_learned() or not (old self).has_learned() }
+
+// Its best guess comes from a measurement, and isn't just the middle of the rated range.
+pub spec fn Learner.has_learned(self) -> Bool {
+  @sharpest is some(measured) and measured.drift.overlaps(rated_drift)
+}
 
 pub fn Learner.new(now: Span, temperature: Temperature) -> Learner {
   claim every truth in now.low..=now.high { result.ticks_to_recover(truth, temperature) == 0 }

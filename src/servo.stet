@@ -37,6 +37,11 @@ pub type Servo {
   claim -datasheet.max_drift <= @drift.low and @drift.high <= datasheet.max_drift
   claim @last_fix <= @dial.start
 
+  // Nothing that the references do makes the steering forget its drift.
+  claim every method { @has_learned() or not (old self).has_learned() }
+
+pub spec fn Servo.has_learned(self) -> Bool { @learner.has_learned() }
+
 // Sets the clock. This is the only time that it isn't corrected gradually.
 pub fn Servo.new(fix: Fix, temperature: Temperature) -> Servo {
   claim every now in fix.agreed.low..=fix.agreed.high {
