@@ -85,6 +85,16 @@ pub fn Learner.tick(edit self, agreed: Span?, temperature: Temperature) {
   @window = Window(now, temperature)
 }
 
+// Takes the place of `tick` when the majority's time has jumped. The error bound goes back to the
+// rated drift, but what has been learned is still the best guess.
+pub fn Learner.distrust(edit self, now: Span, temperature: Temperature) {
+  claim every truth in now.low..=now.high { @ticks_to_recover(truth, temperature) == 0 }
+
+  @window = Window(now, temperature)
+  @run = none
+  @trusted = none
+}
+
 // Counts the same second against the selected source's time, if there is one. The majority may be
 // far vaguer than that source, and the steering needn't be as sure as the bound.
 pub fn Learner.watch_source(edit self, told: Reading?, temperature: Temperature) {
@@ -118,6 +128,8 @@ fn Run.leads_to(self, now: Reading, drift: Span) -> Bool {
 // Vague references don't erase what good ones taught. But a good measurement always counts, even if
 // the last one was narrower, so that one from references that were wrong isn't kept forever.
 fn Measurement.outdoes(self, earlier: Measurement?, temperature: Temperature) -> Bool {
+  if not @drift.overlaps(rated_drift) { return false }
+
   known = drift_from(earlier, temperature)
   measured = @drift_at(temperature)
   measured.error() <= max(max_good_error, known.error()) or not measured.overlaps(known)

@@ -63,3 +63,10 @@ test "a drift that the datasheet rules out isn't believed" {
   trial.run(60, drift: 50_000, error: 300)
   expect trial.learner.drift_at(room) == rated_drift
 }
+
+test "a drift that the datasheet rules out doesn't erase the best guess" {
+  var trial = Trial {}
+  trial.run(60, drift: 500, error: 300)
+  trial.run(180, drift: 50_000, error: 300)
+  expect trial.learner.best_guess(room) == 500
+}

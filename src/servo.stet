@@ -90,8 +90,8 @@ pub fn Servo.tick(edit self, fix: Fix?, temperature: Temperature) {
 
   predicted = @truth_at_end()
   if fix is some(Fix { agreed, .. }) and not agreed.overlaps(predicted) {
-    // Either the references have jumped or the drift was wrong, so it has to be learned again.
-    @learner = Learner(agreed, temperature)
+    // Either the references have jumped or the drift was wrong, so the bound can't rely on it.
+    @learner.distrust(agreed, temperature)
   } else {
     @learner.tick(fix?.agreed, temperature)
   }
