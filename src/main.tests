@@ -759,3 +759,44 @@ test "a restart forgets the drift" {
     expect status().at("drift_ppb").int() == 0
   })
 }
+
+test "the drift is kept through a skew of gps that a delayed ntp lets by" {
+  with_server(() => {
+    remove(["galileo", "ptp", "irig"])
+    delay("ntp", millisecond)
+    skip_ahead(600)
+    skew("gps", 10_000)
+    skip_ahead(60)
+    check_holds_over()
+  })
+}
+
+test "the drift is kept through a step that's lost in ntp's noise" {
+  with_server(() => {
+    skip_ahead(600)
+    remove(["gps", "galileo", "ptp", "irig"])
+    skip_ahead(10)
+    if each(true, false) { skew("ntp", 100_000) } else { delay("ntp", 200_000) }
+    skip_ahead(60)
+    check_holds_over()
+  })
+}
+
+test "a creep is unlearned in three minutes, and the drift in a warmer room is then learned" {
+  with_server(() => {
+    remove(["galileo", "ptp", "irig", "ntp"])
+    for count in 1..=300 {
+      skew("gps", count * 1_000)
+      skip_ahead(1)
+    }
+
+    skew("gps", 0)
+    reconnect(all_sources)
+    skip_ahead(180)
+    expect 1_750 <= status().at("drift_ppb").int() <= 1_850
+
+    order(`{"op":"temperature","celsius":45}`)
+    skip_ahead(400)
+    expect 550 <= status().at("drift_ppb").int() <= 650
+  })
+}
