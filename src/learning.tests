@@ -1,7 +1,7 @@
 // Lets the clock learn its drift among generated references, disturbs them, and checks the drift at
 // every second, since a holdover could begin at any of them.
 import ./bench { Bench }
-import ./references { Delay }
+import ./references { Delay, Fault, Skew }
 import ./units { second }
 import ./vote { Source }
 
@@ -26,8 +26,8 @@ fn check_keeps_drift(edit bench: Bench, seconds: Int) {
   }
 }
 
-fn seconds_to_learn(source: Source) -> Int {
-  60 * if source is :ntp { 80 } else { 3 }
+fn seconds_to_learn(bench: Bench) -> Int {
+  60 * if bench.appliance.selector.selected?.source == :ntp { 80 } else { 3 }
 }
 
 // A clock that has learned its drift from `source`, which answers whatever its condition.
@@ -42,11 +42,20 @@ fn taught_by(source: Source, conditions: [Condition; 5]) -> Bench {
   }
 
   expect bench.follow(source) is none
-  bench.advance(seconds_to_learn(source) * second)
+  bench.advance(seconds_to_learn(bench) * second)
   bench
 }
 
 type Switch = follow(Source) | auto | remove(Source) | reconnect(Source)
+
+fn make_switch(edit bench: Bench, switch: Switch) {
+  match switch {
+    :follow(source) => _ = bench.follow(source)
+    :auto => bench.cancel_order()
+    :remove(source) => bench.stage(source, :remove)
+    :reconnect(source) => bench.stage(source, :reconnect)
+  }
+}
 
 test "a learned drift is kept through any changes of source" (
   first: Source,
@@ -55,15 +64,49 @@ test "a learned drift is kept through any changes of source" (
 ) {
   var bench = taught_by(first, conditions)
   for (switch, seconds) in switches {
-    match switch {
-      :follow(source) => _ = bench.follow(source)
-      :auto => bench.cancel_order()
-      :remove(source) => bench.stage(source, :remove)
-      :reconnect(source) => bench.stage(source, :reconnect)
-    }
-
+    make_switch(edit bench, switch)
     check_keeps_drift(edit bench, seconds)
   }
 
   check_keeps_drift(edit bench, 180)
+}
+
+// Watches for long enough that the step has been through all that the clock measures.
+fn check_step(take bench: Bench, stepped: [Source], fault: Fault) {
+  for source in stepped { bench.stage(source, fault) }
+  check_keeps_drift(edit bench, seconds_to_learn(bench))
+}
+
+// Long enough to reach any second of the longest measurement.
+type Wait = Int where 0 <= it <= 2_400
+
+test "a learned drift is kept through any one step, on whatever source the clock has moved to" (
+  first: Source,
+  conditions: [Condition; 5],
+  switches: List<Switch>,
+  wait: Wait,
+  size: Offset,
+  other: Source,
+) {
+  var bench = taught_by(first, conditions)
+  for switch in switches { make_switch(edit bench, switch) }
+  if bench.appliance.selector.selected is none { bench.stage(other, :reconnect) }
+  check_keeps_drift(edit bench, wait)
+
+  selected = bench.appliance.selector.selected?.source else panic("no reference is skewed yet")
+  for fault in [Fault.skew(Skew(size.ns())), :skew(Skew(-size.ns())), :delay(Delay(size.ns()))] {
+    check_step(bench, [selected], fault)
+    check_step(bench, [other], fault)
+    check_step(bench, Source.all, fault)
+  }
+}
+
+test "a learned drift is kept through a step of any size in a lone survivor" {
+  var bench = taught_by(:gps, [:healthy; 5])
+  survivor = each(Source.all)
+  for source in Source.all.filter(source => source != survivor) { bench.stage(source, :remove) }
+  check_keeps_drift(edit bench, each(1, 2, 30, 60, 150))
+  for halves in -14..=14 {
+    check_step(bench, [survivor], :skew(Skew(halves * survivor.accuracy / 2)))
+  }
 }
