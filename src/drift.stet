@@ -8,8 +8,12 @@ import ./vote { Reading }
 
 const window_seconds = 60
 
-// In parts per billion. Five healthy references give about 18.
-const max_good_error = 50
+// In parts per billion. Five healthy references give about 18 in a minute. ntp takes 26 minutes to
+// get down to this, and three of its windows have to fit in 80.
+const max_good_error = 70
+
+// Two measurements that are this close bear each other out.
+const max_disagreement = 10
 
 const rated_drift: Span = Span.around(0, datasheet.max_drift)
 
@@ -19,8 +23,9 @@ type Window { began: Span, seconds: Size = 0, temperatures: Span }
 // The average drift over a window, and the temperatures that the crystal had during it.
 type Measurement { drift: Span, temperatures: Span }
 
-// A window on one source alone, in which its time has had no gap or jump.
-type Run { window: Window, latest: Reading }
+// A spell on one source alone, in which its time has had no gap or jump. `previous` is from the
+// last of its windows to end.
+type Run { window: Window, latest: Reading, previous: Measurement? = none }
 
 pub type Learner {
   window: Window,
@@ -77,11 +82,11 @@ pub fn Learner.tick(edit self, agreed: Span?, temperature: Temperature) {
   if @window.seconds < window_seconds { return }
 
   measured = @window.measure(now)
+  @sharpest = revised(@sharpest, @trusted, measured, temperature)
 
   // What's known may have come from references that were wrong, and a vague measurement can't show
   // that it didn't. So the bound always goes by the latest.
   @trusted = measured
-  if measured.outdoes(@sharpest, temperature) { @sharpest = measured }
   @window = Window(now, temperature)
 }
 
@@ -91,7 +96,6 @@ pub fn Learner.distrust(edit self, now: Span, temperature: Temperature) {
   claim every truth in now.low..=now.high { @ticks_to_recover(truth, temperature) == 0 }
 
   @window = Window(now, temperature)
-  @run = none
   @trusted = none
 }
 
@@ -102,37 +106,58 @@ pub fn Learner.watch_source(edit self, told: Reading?, temperature: Temperature)
 
   earlier = @run.take()
   now = told else return
-  var window = Window(now.time, temperature)
-  if earlier is some(run) and run.leads_to(now, @drift_at(temperature)) {
-    window = run.window
-    window.count_second(temperature)
+  var run = Run { window: Window(now.time, temperature), latest: now }
+  if earlier is some(so_far) and so_far.leads_to(now, temperature) {
+    run = Run { ..so_far, latest: now }
+    run.window.count_second(temperature)
   }
 
-  if window.seconds >= window_seconds {
-    measured = window.measure(now.time)
-    if measured.outdoes(@sharpest, temperature) { @sharpest = measured }
+  if run.window.seconds >= window_seconds {
+    measured = run.window.measure(now.time)
+    @sharpest = revised(@sharpest, run.previous, measured, temperature)
 
-    // A noisy source needs a longer run.
-    is_good = measured.drift.error() + datasheet.max_wander <= max_good_error
-    if is_good { window = Window(now.time, temperature) }
+    // A noisy source needs a longer window.
+    if measured.drift.error() + datasheet.max_wander <= max_good_error {
+      run = Run { window: Window(now.time, temperature), latest: now, previous: measured }
+    }
   }
 
-  @run = Run { window, latest: now }
+  @run = run
 }
 
 // Two sources' times may differ by less than their noise, so a change of source always ends a run.
-fn Run.leads_to(self, now: Reading, drift: Span) -> Bool {
-  now.source == @latest.source and average_drift(@latest.time, now.time, 1).overlaps(drift)
+// A jump is judged by the window's own pace, since what was learned before may be vague or wrong.
+fn Run.leads_to(self, now: Reading, temperature: Temperature) -> Bool {
+  pace = if @window.seconds > 0 { @window.measure(@latest.time) } else { none }
+  now.source == @latest.source
+    and average_drift(@latest.time, now.time, 1).overlaps(drift_from(pace, temperature))
 }
 
-// Vague references don't erase what good ones taught. But a good measurement always counts, even if
-// the last one was narrower, so that one from references that were wrong isn't kept forever.
-fn Measurement.outdoes(self, earlier: Measurement?, temperature: Temperature) -> Bool {
-  if not @drift.overlaps(rated_drift) { return false }
+// What the steering goes by, now that it has `latest`. `previous` is from the window before that.
+fn revised(
+  known: Measurement?,
+  previous: Measurement?,
+  latest: Measurement,
+  temperature: Temperature,
+) -> Measurement? {
+  if not latest.drift.overlaps(rated_drift) { return known }
 
-  known = drift_from(earlier, temperature)
-  measured = @drift_at(temperature)
-  measured.error() <= max(max_good_error, known.error()) or not measured.overlaps(known)
+  // A step that goes unseen spoils only the window that it falls in. So it takes two good
+  // measurements in a row to change a good one.
+  if known is some(kept) and kept.is_good(temperature) {
+    earlier = previous else return known
+    if not earlier.is_good(temperature) or not latest.is_good(temperature) { return known }
+    if (latest.guess() - earlier.guess()).abs() <= max_disagreement { return latest }
+    return median(kept, earlier, latest)
+  }
+
+  to_beat = max(max_good_error, drift_from(known, temperature).error())
+  if latest.drift_at(temperature).error() <= to_beat { latest } else { known }
+}
+
+fn median(a: Measurement, b: Measurement, c: Measurement) -> Measurement {
+  (low, high) = if a.guess() <= b.guess() { (a, b) } else { (b, a) }
+  if c.guess() < low.guess() { low } else if c.guess() > high.guess() { high } else { c }
 }
 
 fn drift_from(measured: Measurement?, temperature: Temperature) -> Span {
@@ -170,6 +195,12 @@ fn Window.measure(self, ended: Span) -> Measurement {
 fn Measurement.drift_at(self, temperature: Temperature) -> Span {
   thermal = datasheet.max_drift_per_tenth * @temperatures.furthest_from(temperature)
   @drift.widened(thermal + datasheet.max_wander)
+}
+
+fn Measurement.guess(self) -> Int { @drift.middle() }
+
+fn Measurement.is_good(self, temperature: Temperature) -> Bool {
+  @drift.overlaps(rated_drift) and @drift_at(temperature).error() <= max_good_error
 }
 
 // The rest of this file says when what has been learned is right. `now` is the true time of the

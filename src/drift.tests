@@ -32,7 +32,7 @@ test "a measurement carries on through a gap in the references" {
   expect trial.learner.drift_at(room) == Span.around(500, 5)
 }
 
-test "vague references widen the range, and move the best guess only if they contradict it" {
+test "vague references widen the range, and leave a good guess even if they contradict it" {
   var trial = Trial {}
   trial.run(60, drift: 500, error: 300)
   trial.run(120, drift: 600, error: 60_000)
@@ -40,7 +40,7 @@ test "vague references widen the range, and move the best guess only if they con
   expect trial.learner.best_guess(room) == 500
   trial.run(60, drift: 5_000, error: 60_000)
   expect trial.learner.drift_at(room) == Span.around(5_000, 2_004)
-  expect trial.learner.best_guess(room) == 5_000
+  expect trial.learner.best_guess(room) == 500
 }
 
 test "references as vague as ntp widen the drift's range, but don't move the best guess" {
@@ -69,4 +69,14 @@ test "a drift that the datasheet rules out doesn't erase the best guess" {
   trial.run(60, drift: 500, error: 300)
   trial.run(180, drift: 50_000, error: 300)
   expect trial.learner.best_guess(room) == 500
+}
+
+test "a good guess moves only as far as two measurements in a row both say" {
+  (first, next, expected) = each((900, 500, 500), (900, 100, 500), (900, 700, 700), (700, 900, 700))
+  var trial = Trial {}
+  trial.run(60, drift: 500, error: 300)
+  trial.run(60, drift: first, error: 300)
+  expect trial.learner.best_guess(room) == 500
+  trial.run(60, drift: next, error: 300)
+  expect trial.learner.best_guess(room) == expected
 }

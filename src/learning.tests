@@ -110,3 +110,42 @@ test "a learned drift is kept through a step of any size in a lone survivor" {
     check_step(bench, [survivor], :skew(Skew(halves * survivor.accuracy / 2)))
   }
 }
+
+test "a run of steps isn't learned, if each stands out from the source's noise" {
+  source = each(Source.all)
+  var bench = taught_by(source, [:removed; 5])
+  seconds = each(2, 7, 60, 61, 1_000)
+  for count in 1..=100 {
+    bench.stage(source, :skew(Skew(count * 7 * source.accuracy)))
+    check_keeps_drift(edit bench, seconds)
+  }
+}
+
+// In nanoseconds a second.
+type Creep = Int where -3_000 <= it <= 3_000
+
+test "a drift that a creep has taught is unlearned in time, on any source" (
+  source: Source,
+  conditions: [Condition; 5],
+  creep: Creep,
+  seconds: Wait,
+) {
+  var bench = taught_by(source, conditions)
+  for count in 1..=seconds_to_learn(bench) + seconds {
+    for each in Source.all { bench.stage(each, :skew(Skew(count * creep))) }
+    bench.advance(second)
+  }
+
+  expect (drift_error(bench) - creep.abs()).abs() <= 50
+  bench.advance(seconds_to_learn(bench) * second)
+  check_keeps_drift(edit bench, seconds_to_learn(bench))
+}
+
+test "a new drift is learned while the source flickers" {
+  var bench = taught_by(:gps, [:healthy; 5])
+  bench.cancel_order()
+  bench.stage(:gps, :skew(500))
+  bench.set_room(450)
+  bench.advance((200 + 180) * second)
+  check_keeps_drift(edit bench, 180)
+}
