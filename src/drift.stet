@@ -140,6 +140,22 @@ fn revised(
   latest: Measurement,
   temperature: Temperature,
 ) -> Measurement? {
+  // One wrong measurement, however wrong, doesn't spoil a drift that has been learned rightly.
+  claim every real: Int {
+    is_one_right =
+      is_near(previous, real, 40, temperature) or is_near(latest, real, 40, temperature)
+    if is_near(known, real, 50, temperature) and (is_one_right or previous is none) {
+      is_near(result, real, 50, temperature)
+    }
+  }
+
+  // Two right ones put it right, whatever it was.
+  claim every real: Int {
+    if is_near(previous, real, 40, temperature) and is_near(latest, real, 40, temperature) {
+      is_near(result, real, 40, temperature)
+    }
+  }
+
   if not latest.drift.overlaps(rated_drift) { return known }
 
   // A step that goes unseen spoils only the window that it falls in. So it takes two good
@@ -153,6 +169,13 @@ fn revised(
 
   to_beat = max(max_good_error, drift_from(known, temperature).error())
   if latest.drift_at(temperature).error() <= to_beat { latest } else { known }
+}
+
+// It's a good measurement, whose middle is within `margin` of the `real` drift.
+spec fn is_near(measured: Measurement?, real: Int, margin: Int, temperature: Temperature) -> Bool {
+  measured is some(found)
+    and found.is_good(temperature)
+    and ((found.drift.low + found.drift.high).floor_div(2) - real).abs() <= margin
 }
 
 fn median(a: Measurement, b: Measurement, c: Measurement) -> Measurement {
