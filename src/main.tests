@@ -800,3 +800,19 @@ test "a creep is unlearned in three minutes, and the drift in a warmer room is t
     expect 550 <= status().at("drift_ppb").int() <= 650
   })
 }
+
+test "the room and the NTP limit leave the order alone, and a restart leaves the room" {
+  with_server(() => {
+    order(`{"op":"follow","source":"ptp"}`)
+    order(`{"op":"temperature","celsius":45}`)
+    expect status().at("ordered").opt_text() == "ptp"
+
+    order(`{"op":"auto"}`)
+    order(`{"op":"ntp_limit","ns":1000000}`)
+    expect not status().at("ordered").has_value()
+
+    order(`{"op":"restart"}`)
+    skip_ahead(300)
+    expect status().at("celsius").float() == 45.0
+  })
+}

@@ -83,6 +83,7 @@ pub spec fn is_right_reply(reply: [u8], request: Request, before: Bench, after: 
   is_staged
     and sets_up_ntp(request, before, after)
     and keeps_dwell(request, before, after)
+    and keeps_order_and_room(request, before, after)
     and match request {
       :valid(id, :time) => answers_poll(reply, id, before, after)
       :valid(id, :follow(target)) => answers_order(reply, id, target.source, before, after)
@@ -131,6 +132,14 @@ spec fn keeps_dwell(request: Request, before: Bench, after: Bench) -> Bool {
     :valid(_, :skip(_)) => after.stays_since(before)
     else => selector.dwells_from(earlier, ticks: 0)
   }
+}
+
+// Only `follow`, `auto` and `restart` change the order, and only `temperature` changes the room.
+pub spec fn keeps_order_and_room(request: Request, before: Bench, after: Bench) -> Bool {
+  is_same_order = after.appliance.selector.ordered == before.appliance.selector.ordered
+  is_same_room = after.oscillator.room == before.oscillator.room
+  (is_same_order or request is :valid(_, :follow(_) | :auto | :restart))
+    and (is_same_room or request is :valid(_, :temperature(_)))
 }
 
 spec fn answers_skip(reply: [u8], id: Int?, seconds: Int, before: Bench, after: Bench) -> Bool {

@@ -37,6 +37,12 @@ pub fn State.catch_up(edit self, now: MonotonicTime) {
 }
 
 pub fn State.answer(edit self, now: MonotonicTime, datagram: Datagram) -> Text? {
+  claim if protocol.parse(datagram.bytes) is some(request) {
+    protocol.keeps_order_and_room(request, old @bench, @bench)
+  } else {
+    @bench.is_staged_as(old @bench)
+  }
+
   @catch_up(now)
   @respond(try protocol.parse(datagram.bytes), datagram)
 }
