@@ -1,11 +1,7 @@
 # Notes
 
 ## Open questions
-- **Does the dwell hold a source that the majority no longer confirms?** The ticket lets the clock
-  leave early only for an order or a silence. But rule 4 outranks it, so a source that the majority
-  contradicts is left at once. Here so is one that's merely `unconfirmed`, as it is under an order,
-  since SPEC.md discards references that disagree with the majority. So a tie still means holdover,
-  and a source on the edge of the majority can be left early. Its replacement then has a full dwell.
+None.
 
 ## Rules that must always hold
 1. While the clock is in service, every timestamp is later than the one before.
@@ -29,6 +25,12 @@
 11. The clock never leaves a source before its dwell is over just because it now prefers another,
     unless it's ordered to.
 12. With a dwell of 0, the clock chooses afresh at every poll, whatever it chose before.
+13. At a steady temperature, a drift that's been learned rightly stays within 50 ppb of the real one
+    through any change of source, and any single step in a reference's time, within the limit that
+    README.md gives.
+14. A drift that was learned wrongly, or has really changed, comes within 50 ppb after three quiet
+    minutes on one source, or 80 on ntp.
+15. Only `follow`, `auto` and `restart` change the order, and only `temperature` changes the room.
 
 ## Other rules
 - A majority is more than half of the references that answer. So the clock follows a lone survivor,
@@ -52,20 +54,20 @@
   source allows. With five healthy references it's about 450 ns. With two, it's the vaguer one's.
 - An order changes the selected source at once. So does a fault or a new dwell, unless the dwell
   holds the source. The steering and the error bound follow at the oscillator's next second.
+- The dwell holds a source only while a majority confirms it, so an `unconfirmed` one is left at
+  once. Its replacement then has a full dwell.
 - The dwell counts the ticks after a source was selected. One that's selected between two ticks is
   kept for up to a second less than the dwell.
 - `auto` chooses afresh even if there's no order to cancel.
 - A source that's selected after a restart begins its dwell then, before the clock is in service.
-- Until it has measured its drift for a minute, the clock assumes up to 10 parts per million. It
-  goes back to that whenever the majority's time jumps.
+- Until the drift has been measured for a minute, the bound assumes up to 10 parts per million. It
+  goes back to that whenever the majority's time jumps, though the steering keeps its learned drift.
 - The bound allows for whatever drift the references last measured. So in holdover it grows by about
   1.7 µs a second after a minute on ntp alone, and by about 12 µs after one in which most were
   delayed by a millisecond.
-- An hour of holdover needn't give an exact bound. After healthy references it's about 65 or 83 µs,
-  depending on the second in which it begins.
-- The steering also learns the drift from the selected source, however vague the others are. At a
-  steady temperature it's within 50 ns a second after three minutes on it, or 80 minutes on ntp.
-  Meanwhile it keeps an earlier, sharper measurement, unless that's contradicted.
+- An hour of holdover needn't give an exact bound. After 600 to 779 seconds of healthy references
+  it's from 65 to 76 µs, depending on the second in which it begins. At other times, noise can take
+  it to about 90.
 - In holdover the clock keeps cancelling its learned drift, but stops any correction in progress.
   That's the drift that `status` shows, with an error that covers all that the bound allows for.
 - A restart forgets the order and the learned drift. Staged faults, the temperature, the dwell, the

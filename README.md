@@ -103,6 +103,27 @@ it. After that, it chooses as it does with no dwell.
   holds one that the majority contradicts, and a tie still means holdover.
 - After holdover or a restart, the clock chooses afresh.
 
+## Learning the drift
+
+The clock measures its drift against the majority's time, and also against its source alone. A
+measurement is *good* if its error is at most 70 ppb at the present temperature. One takes a minute,
+or 26 minutes on ntp. Once the clock has a good one, **it takes two good measurements in a row to
+change it.** A step in a reference's time can spoil only one of them.
+
+So at a steady temperature, `drift_ppb` stays within 50 of the real drift through a change of source,
+or a single step of any size. One that's wrong or out of date comes within 50 after three quiet
+minutes on one source, or 80 on ntp. Only a restart erases it.
+
+The rule has two limits:
+- **Steps that go the same way in two measurements in a row can be taken for drift,** if the clock
+  doesn't see them. It can miss a step of under seven times the accuracy of what it's measuring
+  against, which is 0.7 µs for gps alone, 7 µs for irig and 350 µs for ntp. It can also miss up to
+  about 12 µs that's added every second, or a step that's made during holdover. A change between
+  references with different skews counts as a step.
+- **Until it has a good measurement, the clock takes the sharpest that it has,** so one unseen step
+  can count. That's so after a start, a restart or a change of temperature, for no longer than those
+  three or 80 minutes.
+
 ## NTP
 
 A request has 48 to 1,024 bytes, mode 3, and version 3 or 4. Anything else gets no reply, and isn't
@@ -151,9 +172,15 @@ The error bound:
 - Once more than half of them have no skew again, the true time is back within the bound after three
   minutes or a restart, whatever their delays and the temperature do.
 
+The drift:
+- Once the clock has learned a drift, only a restart leaves it with none.
+- Of two good measurements in a row, if either is within 40 ppb of the real drift, they leave a good
+  one that's within 50 ppb still within 50. If both are, the one that's kept is within 40.
+
 The references:
-- A `skew`, `delay`, `remove`, `reconnect` or `skip` does what it asks, and `temperature` sets the
-  room. The clock votes on one reading from each reference that answers, with its skew and delay.
+- A `skew`, `delay`, `remove`, `reconnect` or `skip` does what it asks. The clock votes on one
+  reading from each reference that answers, with its skew and delay.
+- Only a `temperature` request changes the room, and as it asks.
 - While more than half of the answering references have no fault, a majority agrees on the time, to
   within a healthy ntp's accuracy.
 
@@ -165,6 +192,7 @@ The source:
   `error`, and changes nothing. A `disagreement` names exactly the readings that contradict the
   source, each with its offset and tolerance.
 - While an order is in force, its source is selected whenever a majority confirms it.
+- Only `follow`, `auto` and `restart` change the order.
 
 The dwell:
 - Only a `dwell` request changes the dwell, and as it asks. The count of ticks begins again when the
@@ -183,17 +211,18 @@ These are proved of the NTP port, from a datagram's bytes to the bytes that are 
 - Within one boot, a receive or transmit timestamp is later than all that were made before it, for
   either port. NTP's rounding and wrap keep that order, for timestamps under 68 years apart. The
   dispersion beside them shrinks only if the error bound does.
-- No NTP request gives an order, stages a fault, sets the dwell or restarts the clock. Only
+- No NTP request changes the order, the room or the dwell, stages a fault or restarts the clock. Only
   `ntp_fault` and `ntp_limit` requests change the NTP fault and limit, and as they ask.
 
 Where the proofs stop:
 - They're about this simulation: its true time, its oscillator's drift and its references' noise.
 - They say what carrying out a request does. That the server carries out each request just once, and
-  changes no other setting as it takes in a JSON request, is only tested.
+  changes no other setting as it takes in a JSON request, is only tested, except for the order and
+  the room.
 - They say which source is selected and named. That the clock steers by it is only tested.
-- An order should last until it's replaced, canceled or lost in a restart, and only `follow` should
-  give one. The room should stay as it was set. That other requests leave these two alone isn't
-  proved, and is only partly tested.
+- They say which measurement of the drift is kept. That a step spoils only one, that the others are
+  good and within 40 ppb, and that the clock cancels the one that's kept, are only tested. So the 50
+  ppb and the three or 80 minutes are tested, and not proved.
 - They take from the code the delay at which a reference is silent, the last date and each source's
   accuracy. That those have the values above is only tested.
 - They say what a reply holds if one is sent, and not that one is. They trust Stet's `shared_state`
