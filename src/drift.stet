@@ -31,14 +31,9 @@ pub type Learner {
   window: Window,
   run: Run? = none,
   trusted: Measurement? = none,   // what the error bound goes by
-  sharpest: Measurement? = none,  // what the steering goes by
+  steering: Measurement? = none,  // what the steering goes by
 }
   claim every method { @has_learned() or not (old self).has_learned() }
-
-// Its best guess comes from a measurement, and isn't just the middle of the rated range.
-pub spec fn Learner.has_learned(self) -> Bool {
-  @sharpest is some(measured) and measured.drift.overlaps(rated_drift)
-}
 
 pub fn Learner.new(now: Span, temperature: Temperature) -> Learner {
   claim every truth in now.low..=now.high { result.ticks_to_recover(truth, temperature) == 0 }
@@ -57,7 +52,7 @@ pub fn Learner.drift_at(self, temperature: Temperature) -> Span {
 pub fn Learner.best_guess(self, temperature: Temperature) -> Int {
   claim result.abs() <= datasheet.max_drift
 
-  drift_from(@sharpest, temperature).middle()
+  drift_from(@steering, temperature).middle()
 }
 
 // Counts a second. `agreed` is the time at its end, if a majority of references gave one.
@@ -82,7 +77,7 @@ pub fn Learner.tick(edit self, agreed: Span?, temperature: Temperature) {
   if @window.seconds < window_seconds { return }
 
   measured = @window.measure(now)
-  @sharpest = revised(@sharpest, @trusted, measured, temperature)
+  @steering = revised(@steering, @trusted, measured, temperature)
 
   // What's known may have come from references that were wrong, and a vague measurement can't show
   // that it didn't. So the bound always goes by the latest.
@@ -114,7 +109,7 @@ pub fn Learner.watch_source(edit self, told: Reading?, temperature: Temperature)
 
   if run.window.seconds >= window_seconds {
     measured = run.window.measure(now.time)
-    @sharpest = revised(@sharpest, run.previous, measured, temperature)
+    @steering = revised(@steering, run.previous, measured, temperature)
 
     // A noisy source needs a longer window.
     if measured.drift.error() + datasheet.max_wander <= max_good_error {
@@ -169,13 +164,6 @@ fn revised(
 
   to_beat = max(max_good_error, drift_from(known, temperature).error())
   if latest.drift_at(temperature).error() <= to_beat { latest } else { known }
-}
-
-// It's a good measurement, whose middle is within `margin` of the `real` drift.
-spec fn is_near(measured: Measurement?, real: Int, margin: Int, temperature: Temperature) -> Bool {
-  measured is some(found)
-    and found.is_good(temperature)
-    and ((found.drift.low + found.drift.high).floor_div(2) - real).abs() <= margin
 }
 
 fn median(a: Measurement, b: Measurement, c: Measurement) -> Measurement {
@@ -260,4 +248,16 @@ spec fn Window.is_right(self, now: Int, temperature: Temperature) -> Bool {
 spec fn is_right(measured: Measurement?) -> Bool {
   Measurement { drift, temperatures } = measured else return true
   drift.low <= most_drift(temperatures.low) and least_drift(temperatures.high) <= drift.high
+}
+
+// Its best guess comes from a measurement, and isn't just the middle of the rated range.
+pub spec fn Learner.has_learned(self) -> Bool {
+  @steering is some(measured) and measured.drift.overlaps(rated_drift)
+}
+
+// It's a good measurement, whose middle is within `margin` of the `real` drift.
+spec fn is_near(measured: Measurement?, real: Int, margin: Int, temperature: Temperature) -> Bool {
+  measured is some(found)
+    and found.is_good(temperature)
+    and ((found.drift.low + found.drift.high).floor_div(2) - real).abs() <= margin
 }
