@@ -4,8 +4,11 @@
 None.
 
 ## Rules that must always hold
-1. While the clock is in service, every timestamp is later than the one before.
-2. Without a reference, the stated error bound never shrinks.
+1. While the clock is in service, every timestamp is later than all that it has given in that boot,
+   on either port, allowing for NTP's wrap. That covers an NTP reply's receive and transmit
+   timestamps, which a refusal doesn't have.
+2. Without a reference, the stated error bound never shrinks, and nor does the dispersion beside an
+   NTP timestamp.
 3. An order to follow a source that the majority contradicts is refused, with the disagreement
    shown, and changes nothing.
 4. The clock never follows a source that the majority contradicts, even one that it was ordered to,
@@ -16,52 +19,43 @@ None.
    most.
 7. An NTP reply never makes the clock look better than it is. One with leap 0 comes only from a clock
    that's in service and within the limit, and its dispersion is at least the error bound.
-8. Both ports show one clock. Within a boot, every timestamp is later than all given before it on
-   either port, allowing for NTP's wrap, and without a reference the dispersion beside it never
-   shrinks. That covers an NTP reply's receive and transmit timestamps, which a refusal doesn't have.
-9. Nothing sent to the NTP port can give an order or stage a fault.
-10. While most answering references have no fault, the time that they agree on is never vaguer than
-    ntp's reading.
-11. The clock never leaves a source before its dwell is over just because it now prefers another,
+8. Only `follow`, `auto` and `restart` change the order, and only `temperature` changes the room.
+   Nothing sent to the NTP port can change either, or stage a fault.
+9. While most answering references have no fault, the time that they agree on is never vaguer than
+   ntp's reading.
+10. The clock never leaves a source before its dwell is over just because it now prefers another,
     unless it's ordered to.
-12. With a dwell of 0, the clock chooses afresh at every poll, whatever it chose before.
-13. At a steady temperature, a drift that's been learned rightly stays within 50 ppb of the real one
+11. At a steady temperature, a drift that's been learned rightly stays within 50 ppb of the real one
     through any change of source, and any single step in a reference's time, within the limit that
     README.md gives.
-14. A drift that was learned wrongly, or has really changed, comes within 50 ppb after three quiet
+12. A drift that was learned wrongly, or has really changed, comes within 50 ppb after three quiet
     minutes on one source, or 80 on ntp.
-15. Only `follow`, `auto` and `restart` change the order, and only `temperature` changes the room.
 
 ## Other rules
 - A majority is more than half of the references that answer. So the clock follows a lone survivor,
   even a wrong one, and states its narrow bound.
-- An order can't break a tie. When the references split evenly, it's refused.
 - A vague reference may vote for both sides. If gps and galileo are both 20 µs off, ntp agrees with
   them and with the other two. So the clock follows gps, with a bound that covers both sides, and
   accepts an order to.
 - In rule 5, half of the references isn't "most", and a vague or delayed one counts as right. So with
   only gps and ntp answering, the bound is ntp's 50 to 75 µs, and not gps's 150 ns.
-- A late copy of an order with an id isn't a new order. It does nothing and gets the first reply,
-  which says `ok` even if the majority now contradicts the source.
-- The clock is out of service only from a start or a restart until a majority first agrees at a tick.
-  However large its error bound grows, it stays in service and says so.
-- The server listens only on the loopback address. Any caller of the JSON port may give orders and
-  stage faults, or hold up the others, NTP clients too, with long skips.
+- Rule 3 doesn't cover a late copy of an accepted order, whose remembered reply says `ok` even if the
+  majority now contradicts the source.
+- However large its error bound grows, the clock stays in service and says so.
+- Any caller of the JSON port may give orders and stage faults, or hold up the others, NTP clients
+  too, with long skips.
 - Two readings contradict each other when their error ranges don't overlap, so a skew that's
   smaller than the other references' errors goes unnoticed.
 - A reference's own vote counts toward the majority that confirms it.
 - The error bound covers every time that no majority rules out, and not just what the selected
   source allows. With five healthy references it's about 450 ns. With two, it's the vaguer one's.
-- An order changes the selected source at once. So does a fault or a new dwell, unless the dwell
-  holds the source. The steering and the error bound follow at the oscillator's next second.
-- The dwell holds a source only while a majority confirms it, so an `unconfirmed` one is left at
-  once. Its replacement then has a full dwell.
-- The dwell counts the ticks after a source was selected. One that's selected between two ticks is
-  kept for up to a second less than the dwell.
+- A fault changes the selected source at once, unless the dwell holds the source. After a fault, an
+  order or a new dwell, the steering and the error bound follow at the next tick.
+- A source that's selected between two ticks is kept for up to a second less than the dwell.
 - `auto` chooses afresh even if there's no order to cancel.
 - A source that's selected after a restart begins its dwell then, before the clock is in service.
 - Until the drift has been measured for a minute, the bound assumes up to 10 parts per million. It
-  goes back to that whenever the majority's time jumps, though the steering keeps its learned drift.
+  goes back to that whenever the majority's time jumps.
 - The bound allows for whatever drift the references last measured. So in holdover it grows by about
   1.7 µs a second after a minute on ntp alone, and by about 12 µs after one in which most were
   delayed by a millisecond.
@@ -70,8 +64,7 @@ None.
   it to about 90.
 - In holdover the clock keeps cancelling its learned drift, but stops any correction in progress.
   That's the drift that `status` shows, with an error that covers all that the bound allows for.
-- A restart forgets the order and the learned drift. Staged faults, the temperature, the dwell, the
-  NTP limit and the count of NTP requests stay.
+- A restart forgets the order. The references' faults and the temperature stay.
 - An NTP reply's receive and transmit timestamps are read in the same instant, so they're a
   nanosecond apart. The limit is compared with the transmit timestamp's bound.
 - The NTP port can't be the JSON port. If either can't be opened, neither line is printed.

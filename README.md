@@ -94,7 +94,7 @@ After `{"op":"dwell","seconds":60}`, it moves once a minute at most.
 
 Once the clock has selected a source, it keeps it until that many of its ticks have passed, even if
 it would now prefer another. It steers by that source, and `time`, `status` and NTP replies all name
-it. After that, it chooses as it does with no dwell.
+it. After that, or with a dwell of 0, it chooses afresh at every poll, whatever it chose before.
 
 - The count begins again at every change of source, whatever caused it, and not when the same source
   is chosen again. A new dwell applies at once, to the count that's already running.
