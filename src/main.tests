@@ -1,52 +1,15 @@
 // These tests run the real main on a simulated network and clock.
-import json
 import tasks
-import server/scenarios { checkpoint, move_clock, send_sigterm, udp_connect_to, wait, write_bytes }
+import server/scenarios { checkpoint, move_clock, send_sigterm, wait }
 import ./ntp_client { Heard, ntp_request, ntp_time, refusal_hex }
+import ./scenarios/helpers {
+  all_sources, ask, both_ports, cancel_order, delay, follow, json_port_only, poll_ntp, poll_time,
+  reconnect, remove, restart, send, send_ntp, set_dwell, set_ntp_limit, set_room, skew, skip_ahead,
+  source, stage_ntp_fault, status, timestamp, verdicts, with_flags, with_ntp_server, with_server,
+}
 import ./units { millisecond, second }
 
 with scenarios
-
-fn with_server(scene: fn()) { scenarios.run(main, settings: ["--port", "8090"], scene) }
-
-// Returns the reply, or an empty text if none comes.
-fn send(request: Str, caller: Str = "caller") -> Text {
-  udp_connect_to(caller, 8090)
-  write_bytes(caller, request, 100ms).bytes().utf8_lossy()
-}
-
-fn ask(request: Str, caller: Str = "caller") -> json.Doc { json.parse(send(request, caller)) }
-
-// Sends a request that has to succeed, and has nothing to report.
-fn order(request: Str) { expect send(request) == "\{\"id\":null,\"ok\":true}\n" }
-
-fn status() -> json.Doc { ask(`{"op":"status"}`) }
-
-fn verdicts() -> List<Text> {
-  status().at("references").items().map(reference => reference.at("verdict").text())
-}
-
-fn skew(source: Str, ns: Int) {
-  order(json.object().text("op", "skew").text("source", source).int("ns", ns).finish())
-}
-
-fn remove(sources: [Str]) {
-  for source in sources {
-    order(json.object().text("op", "remove").text("source", source).finish())
-  }
-}
-
-fn reconnect(sources: [Str]) {
-  for source in sources {
-    order(json.object().text("op", "reconnect").text("source", source).finish())
-  }
-}
-
-fn source() -> Text? { ask(`{"op":"time"}`).at("source").opt_text() }
-
-fn timestamp(caller: Str = "caller") -> Int {
-  Int(ask(`{"op":"time"}`, caller).at("time_ns").decode<json.QuotedInt>())
-}
 
 test "the clock tells the time, and a reply has its request's id" {
   with_server(() => {
@@ -89,13 +52,13 @@ test "a skewed reference is discarded until it's mended" {
 
 test "a delayed reference is less exact, and one that's a second late is silent" {
   with_server(() => {
-    order(`{"op":"delay","source":"gps","ns":2000000}`)
+    delay("gps", 2 * millisecond)
     expect source() == "galileo"
     expect status().at("references").item(0).json()
       == `{"source":"gps","verdict":"confirmed","error_ns":1000100,`
         + `"skew_ns":0,"delay_ns":2000000,"removed":false}`
 
-    order(`{"op":"delay","source":"gps","ns":1000000000}`)
+    delay("gps", second)
     expect verdicts()[0] == "silent"
   })
 }
@@ -109,26 +72,26 @@ test "removed references don't vote, and an even split leaves no source" {
     expect source() is none
     expect verdicts() == ["silent", "silent", "unconfirmed", "unconfirmed", "silent"]
 
-    order(`{"op":"reconnect","source":"ntp"}`)
+    reconnect(["ntp"])
     expect source() == "irig"
   })
 }
 
 test "a caller can order a change of source, and take the order back" {
   with_server(() => {
-    order(`{"op":"follow","source":"ptp"}`)
+    follow("ptp")
     expect source() == "ptp"
     wait(5s)
     expect source() == "ptp" and status().at("ordered").text() == "ptp"
 
-    order(`{"op":"auto"}`)
+    cancel_order()
     expect source() == "gps" and not status().at("ordered").has_value()
   })
 }
 
 test "an order for a contradicted source is refused, with the disagreement shown" {
   with_server(() => {
-    order(`{"op":"follow","source":"irig"}`)
+    follow("irig")
     skew("ptp", -3 * millisecond)
     reply = ask(`{"op":"follow","source":"ptp"}`)
     expect not reply.at("ok").bool() and reply.at("error").text() == "contradicted"
@@ -166,12 +129,12 @@ test "an order that races with a skew never leaves the skewed source selected" {
 
 test "a caller sees the clock go into holdover, and its error bound grow" {
   with_server(() => {
-    before = ask(`{"op":"time"}`)
+    before = poll_time()
     expect before.at("mode").text() == "following"
 
-    remove(["gps", "galileo", "ptp", "irig", "ntp"])
+    remove(all_sources)
     wait(20s)
-    after = ask(`{"op":"time"}`)
+    after = poll_time()
     expect after.at("mode").text() == "holdover" and not after.at("source").has_value()
     expect after.at("error_bound_ns").int() > before.at("error_bound_ns").int()
     expect 0 < status().at("true_error_ns").int() <= after.at("error_bound_ns").int()
@@ -187,7 +150,7 @@ test "in a tie, a caller sees holdover and a bound that keeps growing" {
     var bound = 0
     for _ in 0..5 {
       wait(2s)
-      reply = ask(`{"op":"time"}`)
+      reply = poll_time()
       expect reply.at("mode").text() == "holdover" and reply.at("error_bound_ns").int() > bound
       bound = reply.at("error_bound_ns").int()
     }
@@ -197,26 +160,26 @@ test "in a tie, a caller sees holdover and a bound that keeps growing" {
 test "after a restart, the clock is out of service until it has a reference to set itself by" {
   with_server(() => {
     before = timestamp()
-    order(`{"op":"follow","source":"irig"}`)
-    remove(["gps", "galileo", "ptp", "irig", "ntp"])
-    order(`{"op":"restart"}`)
+    follow("irig")
+    remove(all_sources)
+    restart()
     wait(5s)
-    expect ask(`{"op":"time"}`).at("error").text() == "out_of_service"
+    expect poll_time().at("error").text() == "out_of_service"
     expect status().at("mode").text() == "out_of_service" and not status().at("ordered").has_value()
 
     skew("ptp", -3_600 * second)
-    order(`{"op":"reconnect","source":"ptp"}`)
+    reconnect(["ptp"])
     wait(1s)
     expect 3_590 * second < before - timestamp() < 3_594 * second
-    expect ask(`{"op":"time"}`).at("boot").int() == 2
+    expect poll_time().at("boot").int() == 2
   })
 }
 
 test "a test can warm the room, and skip ahead" {
   with_server(() => {
     before = timestamp()
-    order(`{"op":"temperature","celsius":45}`)
-    order(`{"op":"skip","seconds":3600}`)
+    set_room(celsius: 45)
+    skip_ahead(3_600)
     expect 3_600 * second < timestamp() - before < 3_601 * second
     expect status().at("celsius").float() == 45.0
     expect 598 <= status().at("true_drift_ppb").int() <= 602
@@ -227,11 +190,7 @@ test "a test can warm the room, and skip ahead" {
 
 test "status shows the drift that the clock has learned, even while most references are vague" {
   with_server(() => {
-    for source in ["ptp", "irig", "ntp"] {
-      order(
-        json.object().text("op", "delay").text("source", source).int("ns", millisecond).finish()
-      )
-    }
+    for source in ["ptp", "irig", "ntp"] { delay(source, millisecond) }
 
     wait(300s)
     expect 1_790 <= status().at("drift_ppb").int() <= 1_810
@@ -260,7 +219,7 @@ test "a late copy of an order neither undoes a later one nor overturns a refusal
     orders = [`{"op":"follow","source":"ptp","id":1}`, `{"op":"follow","source":"irig","id":2}`]
     replies = orders.map(request => send(request))
     skew("irig", 0)
-    order(`{"op":"follow","source":"galileo"}`)
+    follow("galileo")
 
     expect orders.map(request => send(request)) == replies
     expect source() == "galileo"
@@ -302,7 +261,7 @@ test "a poll, or a change without an id, is never taken for a copy" {
     poll = `{"op":"time","id":1}`
     expect ask(poll).at("time").text() < ask(poll).at("time").text()
 
-    for _ in 0..2 { order(`{"op":"restart"}`) }
+    for _ in 0..2 { restart() }
     expect status().at("boot").int() == 3
   })
 }
@@ -346,31 +305,13 @@ test "a datagram that isn't a request gets no reply" {
   })
 }
 
-test "the server stops promptly when it's told to" {
-  with_server(() => {
+test "the server stops promptly when it's told to, with one port open or both" {
+  with_flags(each(json_port_only, both_ports), () => {
     since = checkpoint()
     send_sigterm()
     expect since.exit_codes() == [0] and checkpoint().at - since.at < 1000
   })
 }
-
-fn with_ntp_server(scene: fn()) {
-  scenarios.run(main, settings: ["--port", "8090", "--ntp-port", "8123"], scene)
-}
-
-// Returns the reply, or no bytes if none comes.
-fn send_ntp(datagram: [u8], client: Str = "client") -> List<u8> {
-  udp_connect_to(client, 8123)
-  write_bytes(client, datagram, 100ms).bytes()
-}
-
-fn poll_ntp(client: Str = "client") -> Heard { Heard(send_ntp(ntp_request(), client)) }
-
-fn skip_ahead(seconds: Int) {
-  order(json.object().text("op", "skip").int("seconds", seconds).finish())
-}
-
-const all_sources: [Str; 5] = ["gps", "galileo", "ptp", "irig", "ntp"]
 
 test "an NTP client is told the time, in its own version" {
   with_ntp_server(() => {
@@ -432,7 +373,7 @@ test "an NTP client sees a change of source" {
     chosen = poll_ntp()
     expect chosen.stratum == 1 and chosen.id == "GAL\0"
 
-    order(`{"op":"follow","source":"ntp"}`)
+    follow("ntp")
     ordered = poll_ntp()
     expect ordered.stratum == 2 and ordered.id == "NTP\0"
   })
@@ -452,11 +393,11 @@ test "an NTP client sees an hour of holdover" {
 test "an NTP client is refused while the clock is out of service" {
   with_ntp_server(() => {
     remove(all_sources)
-    order(`{"op":"restart"}`)
+    restart()
     expect poll_ntp().hex == refusal_hex("INIT")
 
     // A staged fault comes first.
-    order(`{"op":"ntp_fault","fault":"deny"}`)
+    stage_ntp_fault("deny")
     expect poll_ntp().hex == refusal_hex("DENY")
   })
 }
@@ -466,7 +407,7 @@ test "over the limit, an NTP client is warned, and still told the time" {
     skip_ahead(600)
     remove(all_sources)
     skip_ahead(3_600)
-    order(`{"op":"ntp_limit","ns":50000}`)
+    set_ntp_limit(50_000)
     before = ntp_time(timestamp())
     heard = poll_ntp()
     expect heard.hex.starts_with("e410") and heard.id == "HOLD" and heard.dispersion == 5
@@ -484,8 +425,8 @@ test "the limit starts at a second, outlasts a restart and a late copy, and need
     least = `{"op":"ntp_limit","ns":1,"id":1}`
     expect ask(least).at("ok").bool() and status().at("ntp_limit_ns").int() == 1
 
-    order(`{"op":"ntp_limit","ns":16000000000}`)
-    order(`{"op":"restart"}`)
+    set_ntp_limit(16 * second)
+    restart()
     expect ask(least).at("ok").bool() and status().at("ntp_limit_ns").int() == 16 * second
   })
 }
@@ -496,7 +437,7 @@ test "an NTP client sees the references leap past 2036, and then the clock" {
     skip_ahead(2)
     expect poll_ntp().hex.starts_with("e41006ec00000000ffffffff")
 
-    order(`{"op":"restart"}`)
+    restart()
     skip_ahead(120)
     expected = timestamp() + (2_208_988_800 - 4_294_967_296) * second
     heard = poll_ntp()
@@ -506,17 +447,17 @@ test "an NTP client sees the references leap past 2036, and then the clock" {
 
 test "a test can refuse NTP clients or ignore them, and counts their requests all the same" {
   with_ntp_server(() => {
-    order(`{"op":"ntp_fault","fault":"rate"}`)
+    stage_ntp_fault("rate")
     expect poll_ntp().hex == refusal_hex("RATE") and status().at("ntp_requests").int() == 1
 
-    order(`{"op":"ntp_fault","fault":"silent"}`)
+    stage_ntp_fault("silent")
     expect send_ntp(ntp_request()) == [] and status().at("ntp_requests").int() == 2
-    expect ask(`{"op":"time"}`).at("ok").bool() and verdicts()[4] == "confirmed"
+    expect poll_time().at("ok").bool() and verdicts()[4] == "confirmed"
 
-    order(`{"op":"ntp_fault","fault":"none"}`)
+    stage_ntp_fault("none")
     expect poll_ntp().hex.starts_with("2401")
 
-    order(`{"op":"restart"}`)
+    restart()
     expect status().at("ntp_requests").int() == 3
   })
 }
@@ -526,26 +467,10 @@ test "an NTP fault outlasts a restart and a late copy, and needs no NTP port" {
     first = `{"op":"ntp_fault","fault":"silent","id":1}`
     expect ask(first).at("ok").bool() and status().at("ntp_fault").text() == "silent"
 
-    order(`{"op":"ntp_fault","fault":"deny"}`)
-    order(`{"op":"restart"}`)
+    stage_ntp_fault("deny")
+    restart()
     expect ask(first).at("ok").bool() and status().at("ntp_fault").text() == "deny"
   })
-}
-
-test "the server stops promptly with both ports open" {
-  with_ntp_server(() => {
-    since = checkpoint()
-    send_sigterm()
-    expect since.exit_codes() == [0] and checkpoint().at - since.at < 1000
-  })
-}
-
-fn set_dwell(seconds: Int) {
-  order(json.object().text("op", "dwell").int("seconds", seconds).finish())
-}
-
-fn delay(source: Str, ns: Int) {
-  order(json.object().text("op", "delay").text("source", source).int("ns", ns).finish())
 }
 
 test "the dwell starts at 0, and then the clock goes back to a better source at once" {
@@ -584,9 +509,9 @@ test "a source that has had its time is left at once, and orders and a new dwell
     delay("gps", 0)
     expect source() == "galileo"
 
-    order(`{"op":"follow","source":"ptp"}`)
+    follow("ptp")
     expect source() == "ptp"
-    order(`{"op":"auto"}`)
+    cancel_order()
     expect source() == "gps"
 
     delay("gps", 1_000)
@@ -601,12 +526,12 @@ test "a source that has had its time is left at once, and orders and a new dwell
 test "the return to an ordered source doesn't wait" {
   with_server(() => {
     set_dwell(60)
-    order(`{"op":"follow","source":"ptp"}`)
+    follow("ptp")
     remove(["ptp"])
     expect source() == "gps"
     reconnect(["ptp"])
     expect source() == "ptp"
-    order(`{"op":"auto"}`)
+    cancel_order()
     expect source() == "gps"
   })
 }
@@ -625,7 +550,7 @@ test "after holdover, the clock keeps the first source that comes back" {
   with_server(() => {
     set_dwell(60)
     remove(all_sources)
-    expect ask(`{"op":"time"}`).at("mode").text() == "holdover"
+    expect poll_time().at("mode").text() == "holdover"
     reconnect(["irig"])
     expect source() == "irig"
     reconnect(["gps", "galileo", "ptp", "ntp"])
@@ -643,7 +568,7 @@ test "a restart chooses afresh, and the dwell outlasts it, a bad request and a l
     reconnect(["gps"])
     expect source() == "galileo"
 
-    order(`{"op":"restart"}`)
+    restart()
     skip_ahead(2)
     expect source() == "gps" and status().at("dwell_seconds").int() == 60
 
@@ -661,7 +586,7 @@ test "a source that's selected before the clock is back in service is kept too" 
   with_server(() => {
     set_dwell(60)
     remove(all_sources)
-    order(`{"op":"restart"}`)
+    restart()
     reconnect(["irig", "gps"])
     skip_ahead(2)
     expect source() == "irig"
@@ -705,9 +630,9 @@ test "the drift is kept through orders from a delayed gps to ntp and back" {
   with_server(() => {
     delay("gps", 60_000)
     skip_ahead(630)
-    order(`{"op":"follow","source":"ntp"}`)
+    follow("ntp")
     skip_ahead(2)
-    order(`{"op":"follow","source":"gps"}`)
+    follow("gps")
     skip_ahead(30)
     check_holds_over()
   })
@@ -716,7 +641,7 @@ test "the drift is kept through orders from a delayed gps to ntp and back" {
 test "the drift is kept when the clock is ordered onto ntp, and ntp is then delayed" {
   with_server(() => {
     skip_ahead(600)
-    order(`{"op":"follow","source":"ntp"}`)
+    follow("ntp")
     skip_ahead(10)
     delay("ntp", 100_000)
     skip_ahead(60)
@@ -754,7 +679,7 @@ test "the drift is kept through a second on a wrong survivor" {
 test "a restart forgets the drift" {
   with_server(() => {
     skip_ahead(600)
-    order(`{"op":"restart"}`)
+    restart()
     skip_ahead(30)
     expect status().at("drift_ppb").int() == 0
   })
@@ -795,7 +720,7 @@ test "a creep is unlearned in three minutes, and the drift in a warmer room is t
     skip_ahead(180)
     expect 1_750 <= status().at("drift_ppb").int() <= 1_850
 
-    order(`{"op":"temperature","celsius":45}`)
+    set_room(celsius: 45)
     skip_ahead(400)
     expect 550 <= status().at("drift_ppb").int() <= 650
   })
@@ -803,15 +728,15 @@ test "a creep is unlearned in three minutes, and the drift in a warmer room is t
 
 test "the room and the NTP limit leave the order alone, and a restart leaves the room" {
   with_server(() => {
-    order(`{"op":"follow","source":"ptp"}`)
-    order(`{"op":"temperature","celsius":45}`)
+    follow("ptp")
+    set_room(celsius: 45)
     expect status().at("ordered").opt_text() == "ptp"
 
-    order(`{"op":"auto"}`)
-    order(`{"op":"ntp_limit","ns":1000000}`)
+    cancel_order()
+    set_ntp_limit(millisecond)
     expect not status().at("ordered").has_value()
 
-    order(`{"op":"restart"}`)
+    restart()
     skip_ahead(300)
     expect status().at("celsius").float() == 45.0
   })
