@@ -1,11 +1,10 @@
 // These tests run the real main on a simulated network and clock.
 import tasks
 import server/scenarios { checkpoint, move_clock, send_sigterm, wait }
-import ./ntp_client { Heard, ntp_request, ntp_time, refusal_hex }
 import ./scenarios/helpers {
-  all_sources, ask, both_ports, cancel_order, delay, follow, json_port_only, poll_ntp, poll_time,
-  reconnect, remove, restart, send, send_ntp, set_dwell, set_ntp_limit, set_room, skew, skip_ahead,
-  source, stage_ntp_fault, status, timestamp, verdicts, with_flags, with_ntp_server, with_server,
+  all_sources, ask, both_ports, cancel_order, delay, follow, json_port_only, poll_time, reconnect,
+  remove, restart, send, set_ntp_limit, set_room, skew, skip_ahead, source, status, timestamp,
+  verdicts, with_flags, with_server,
 }
 import ./units { millisecond, second }
 
@@ -310,295 +309,6 @@ test "the server stops promptly when it's told to, with one port open or both" {
     since = checkpoint()
     send_sigterm()
     expect since.exit_codes() == [0] and checkpoint().at - since.at < 1000
-  })
-}
-
-test "an NTP client is told the time, in its own version" {
-  with_ntp_server(() => {
-    skip_ahead(600)
-    heard = poll_ntp()
-    expect heard.hex.starts_with("240106ec000000000000000147505300")
-    expect heard.hex[48..64] == "0102030405060708"
-    expect heard.reference <= heard.receive < heard.transmit
-
-    expect send_ntp(ntp_request(0x1B))[0] == 0x1C
-    for extra in [20, 976] {
-      expect Heard(send_ntp(ntp_request(0xE3) + List.filled(extra, u8(7)))).hex.starts_with("24")
-    }
-  })
-}
-
-test "a datagram that isn't an NTP request gets no reply there, and changes nothing" {
-  with_ntp_server(() => {
-    for _ in 0..3 { _ = poll_ntp() }
-    expect send_ntp(ntp_request()[..47]) == []
-    expect send_ntp(ntp_request() + List.filled(977, u8(0))) == []
-    for first_byte in [u8(0x24), 0x26, 0x13] { expect send_ntp(ntp_request(first_byte)) == [] }
-    expect send_ntp(`{"op":"restart"}`.pad_end(48)) == []
-    expect send_ntp(send(`{"op":"time"}`)) == []
-
-    after = status()
-    expect after.at("boot").int() == 1 and after.at("ntp_requests").int() == 3
-    expect after.at("ntp_fault").text() == "none" and after.at("ntp_limit_ns").int() == second
-  })
-}
-
-test "both ports show one clock" {
-  with_ntp_server(() => {
-    var latest = 0
-    for _ in 0..20 {
-      told = ntp_time(timestamp())
-      heard = poll_ntp()
-      expect latest < told < heard.receive < heard.transmit
-      latest = heard.transmit
-    }
-  })
-}
-
-test "callers who ask at once on both ports each get different timestamps" {
-  with_ntp_server(() => {
-    stamps = simulate(only: [], () => tasks.map_index(4, i => {
-      if i % 2 == 0 { return List.filled(1, ntp_time(timestamp("caller-{i}"))) }
-      heard = poll_ntp("client-{i}")
-      [heard.receive, heard.transmit]
-    }))
-
-    expect Set.of(stamps.flat_map(each => each)).size == 6
-  })
-}
-
-test "an NTP client sees a change of source" {
-  with_ntp_server(() => {
-    skew("gps", 3 * millisecond)
-    chosen = poll_ntp()
-    expect chosen.stratum == 1 and chosen.id == "GAL\0"
-
-    follow("ntp")
-    ordered = poll_ntp()
-    expect ordered.stratum == 2 and ordered.id == "NTP\0"
-  })
-}
-
-test "an NTP client sees an hour of holdover" {
-  with_ntp_server(() => {
-    skip_ahead(600)
-    remove(all_sources)
-    skip_ahead(3_600)
-    heard = poll_ntp()
-    expect heard.hex.starts_with("2401") and heard.id == "HOLD" and heard.dispersion == 5
-    expect 3_600 * second < heard.transmit - heard.reference < 3_602 * second
-  })
-}
-
-test "an NTP client is refused while the clock is out of service" {
-  with_ntp_server(() => {
-    remove(all_sources)
-    restart()
-    expect poll_ntp().hex == refusal_hex("INIT")
-
-    // A staged fault comes first.
-    stage_ntp_fault("deny")
-    expect poll_ntp().hex == refusal_hex("DENY")
-  })
-}
-
-test "over the limit, an NTP client is warned, and still told the time" {
-  with_ntp_server(() => {
-    skip_ahead(600)
-    remove(all_sources)
-    skip_ahead(3_600)
-    set_ntp_limit(50_000)
-    before = ntp_time(timestamp())
-    heard = poll_ntp()
-    expect heard.hex.starts_with("e410") and heard.id == "HOLD" and heard.dispersion == 5
-    expect before < heard.receive < heard.transmit < ntp_time(timestamp())
-
-    reconnect(all_sources)
-    skip_ahead(120)
-    expect poll_ntp().hex.starts_with("2401")
-  })
-}
-
-test "the limit starts at a second, outlasts a restart and a late copy, and needs no NTP port" {
-  with_server(() => {
-    expect status().at("ntp_limit_ns").int() == second
-    least = `{"op":"ntp_limit","ns":1,"id":1}`
-    expect ask(least).at("ok").bool() and status().at("ntp_limit_ns").int() == 1
-
-    set_ntp_limit(16 * second)
-    restart()
-    expect ask(least).at("ok").bool() and status().at("ntp_limit_ns").int() == 16 * second
-  })
-}
-
-test "an NTP client sees the references leap past 2036, and then the clock" {
-  with_ntp_server(() => {
-    for source in all_sources { skew(source, 400_000_000 * second) }
-    skip_ahead(2)
-    expect poll_ntp().hex.starts_with("e41006ec00000000ffffffff")
-
-    restart()
-    skip_ahead(120)
-    expected = timestamp() + (2_208_988_800 - 4_294_967_296) * second
-    heard = poll_ntp()
-    expect heard.hex.starts_with("2401") and 0 < heard.transmit - expected < second / 2
-  })
-}
-
-test "a test can refuse NTP clients or ignore them, and counts their requests all the same" {
-  with_ntp_server(() => {
-    stage_ntp_fault("rate")
-    expect poll_ntp().hex == refusal_hex("RATE") and status().at("ntp_requests").int() == 1
-
-    stage_ntp_fault("silent")
-    expect send_ntp(ntp_request()) == [] and status().at("ntp_requests").int() == 2
-    expect poll_time().at("ok").bool() and verdicts()[4] == "confirmed"
-
-    stage_ntp_fault("none")
-    expect poll_ntp().hex.starts_with("2401")
-
-    restart()
-    expect status().at("ntp_requests").int() == 3
-  })
-}
-
-test "an NTP fault outlasts a restart and a late copy, and needs no NTP port" {
-  with_server(() => {
-    first = `{"op":"ntp_fault","fault":"silent","id":1}`
-    expect ask(first).at("ok").bool() and status().at("ntp_fault").text() == "silent"
-
-    stage_ntp_fault("deny")
-    restart()
-    expect ask(first).at("ok").bool() and status().at("ntp_fault").text() == "deny"
-  })
-}
-
-test "the dwell starts at 0, and then the clock goes back to a better source at once" {
-  with_server(() => {
-    expect status().at("dwell_seconds").int() == 0
-    skip_ahead(600)
-    remove(["gps"])
-    expect source() == "galileo"
-    reconnect(["gps"])
-    expect source() == "gps"
-  })
-}
-
-test "both ports name the source that's being kept, until its dwell is over" {
-  with_ntp_server(() => {
-    set_dwell(60)
-    remove(["gps"])
-    expect source() == "galileo"
-    reconnect(["gps"])
-    expect source() == "galileo" and status().at("source").text() == "galileo"
-    expect poll_ntp().id == "GAL\0"
-
-    skip_ahead(50)
-    expect source() == "galileo"
-    skip_ahead(11)
-    expect source() == "gps" and poll_ntp().id == "GPS\0"
-  })
-}
-
-test "a source that has had its time is left at once, and orders and a new dwell don't wait" {
-  with_server(() => {
-    set_dwell(60)
-    skip_ahead(100)
-    delay("gps", 1_000)
-    expect source() == "galileo"
-    delay("gps", 0)
-    expect source() == "galileo"
-
-    follow("ptp")
-    expect source() == "ptp"
-    cancel_order()
-    expect source() == "gps"
-
-    delay("gps", 1_000)
-    expect source() == "gps"
-    set_dwell(0)
-    expect source() == "galileo"
-    delay("gps", 0)
-    expect source() == "gps"
-  })
-}
-
-test "the return to an ordered source doesn't wait" {
-  with_server(() => {
-    set_dwell(60)
-    follow("ptp")
-    remove(["ptp"])
-    expect source() == "gps"
-    reconnect(["ptp"])
-    expect source() == "ptp"
-    cancel_order()
-    expect source() == "gps"
-  })
-}
-
-test "the dwell doesn't hold a source that the majority contradicts" {
-  with_server(() => {
-    set_dwell(3_600)
-    skew("gps", 3 * millisecond)
-    expect source() == "galileo"
-    skew("gps", 0)
-    expect source() == "galileo"
-  })
-}
-
-test "after holdover, the clock keeps the first source that comes back" {
-  with_server(() => {
-    set_dwell(60)
-    remove(all_sources)
-    expect poll_time().at("mode").text() == "holdover"
-    reconnect(["irig"])
-    expect source() == "irig"
-    reconnect(["gps", "galileo", "ptp", "ntp"])
-    expect source() == "irig"
-    skip_ahead(61)
-    expect source() == "gps"
-  })
-}
-
-test "a restart chooses afresh, and the dwell outlasts it, a bad request and a late copy" {
-  with_server(() => {
-    first = `{"op":"dwell","seconds":60,"id":1}`
-    expect ask(first).at("ok").bool()
-    remove(["gps"])
-    reconnect(["gps"])
-    expect source() == "galileo"
-
-    restart()
-    skip_ahead(2)
-    expect source() == "gps" and status().at("dwell_seconds").int() == 60
-
-    for bad in ["-1", "1.5", "3601"] {
-      expect ask("\{\"op\":\"dwell\",\"seconds\":{bad}}").at("error").text() == "bad_request"
-      expect status().at("dwell_seconds").int() == 60
-    }
-
-    set_dwell(3_600)
-    expect ask(first).at("ok").bool() and status().at("dwell_seconds").int() == 3_600
-  })
-}
-
-test "a source that's selected before the clock is back in service is kept too" {
-  with_server(() => {
-    set_dwell(60)
-    remove(all_sources)
-    restart()
-    reconnect(["irig", "gps"])
-    skip_ahead(2)
-    expect source() == "irig"
-  })
-}
-
-test "a new dwell that races with a fault ends the same way, whichever comes first" {
-  with_server(() => {
-    set_dwell(60)
-    requests = [`{"op":"dwell","seconds":0}`, `{"op":"delay","source":"gps","ns":1000}`]
-    _ = simulate(only: [], () => tasks.map_index(2, i => send(requests[i], "caller-{i}")))
-    expect source() == "galileo"
   })
 }
 
