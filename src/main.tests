@@ -1,7 +1,9 @@
 // Which datagrams the server takes, and how it stops. The other tests of the whole server are in
 // scenarios/, by subject.
 import server/scenarios { checkpoint, send_sigterm }
-import ./scenarios/helpers { ask, both_ports, json_port_only, send, with_flags, with_server }
+import ./scenarios/helpers {
+  ask, both_ports, json_port_only, send, status, with_flags, with_server,
+}
 
 with scenarios
 
@@ -33,6 +35,12 @@ test "a bad request is told what's wrong" {
   })
 }
 
+test "the reply to a bad request has its id" {
+  with_server(() => {
+    expect send(`{"op":"dance","id":9}`).starts_with(`{"id":9,"ok":false,"error":"bad_request",`)
+  })
+}
+
 test "a datagram that isn't a request gets no reply" {
   with_server(() => {
     for noise in ["time", "[]", `{"op":`, send(`{"op":"time"}`), send(`{"op":"dance"}`)] {
@@ -41,6 +49,13 @@ test "a datagram that isn't a request gets no reply" {
 
     expect send(`{"op":"time"}`.pad_end(max_request_size + 1)) == ""
     expect ask(`{"op":"time"}`.pad_end(max_request_size)).at("ok").bool()
+  })
+}
+
+test "a request that repeats a field's name gets no reply, and does nothing" {
+  with_server(() => {
+    expect send(`{"op":"restart","id":1,"id":2}`) == ""
+    expect status().at("boot").int() == 1
   })
 }
 

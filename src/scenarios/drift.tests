@@ -2,7 +2,7 @@
 import server/scenarios { wait }
 import ../units { millisecond, second }
 import ./helpers {
-  all_sources, delay, follow, reconnect, remove, restart, set_room, skew, skip_ahead, status,
+  all_sources, ask, delay, follow, reconnect, remove, restart, set_room, skew, skip_ahead, status,
   timestamp, with_server,
 }
 
@@ -28,6 +28,24 @@ test "a test can warm the room, and skip ahead" {
     expect 598 <= status().at("true_drift_ppb").int() <= 602
     expect 590 <= status().at("drift_ppb").int() <= 610
     expect status().at("drift_error_ppb").int() < 20
+  })
+}
+
+test "the drift is learned in the coldest room and the hottest, and a colder one is refused" {
+  with_server(() => {
+    for bad in [`{"op":"temperature","celsius":-21}`, `{"op":"temperature","celsius":25.5}`] {
+      expect ask(bad).at("error").text() == "bad_request"
+    }
+
+    set_room(celsius: -20)
+    skip_ahead(700)
+    expect status().at("celsius").json() == "-20.0"
+    expect 4_450 <= status().at("drift_ppb").int() <= 4_550
+
+    set_room(celsius: 70)
+    skip_ahead(1_100)
+    expect status().at("celsius").json() == "70.0"
+    expect -950 <= status().at("drift_ppb").int() <= -850
   })
 }
 

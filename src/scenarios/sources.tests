@@ -3,8 +3,8 @@ import tasks
 import server/scenarios { wait }
 import ../units { millisecond, second }
 import ./helpers {
-  ask, cancel_order, delay, follow, reconnect, remove, restart, send, set_ntp_limit, set_room, skew,
-  skip_ahead, source, status, verdicts, with_server,
+  ask, cancel_order, delay, follow, poll_time, reconnect, remove, restart, send, set_ntp_limit,
+  set_room, skew, skip_ahead, source, status, verdicts, with_server,
 }
 
 with scenarios
@@ -48,6 +48,19 @@ test "removed references don't vote, and an even split leaves no source" {
   })
 }
 
+test "ntp votes for both sides of a close split, and the bound covers both" {
+  with_server(() => {
+    for source in ["gps", "galileo"] { skew(source, 20_000) }
+    skip_ahead(300)
+    told = poll_time()
+    expect told.at("source").text() == "gps" and 20_000 <= told.at("error_bound_ns").int() <= 22_000
+    expect 19_900 <= status().at("true_error_ns").int() <= 20_100
+
+    follow("gps")
+    follow("ptp")
+  })
+}
+
 test "a caller can order a change of source, and take the order back" {
   with_server(() => {
     follow("ptp")
@@ -87,6 +100,28 @@ test "an order can't break a tie, or name a silent source" {
     expect tie.at("disagreement").items().map(row => row.at("with").text()) == ["gps"]
     expect ask(`{"op":"follow","source":"ntp"}`).at("error").text() == "silent"
     expect source() is none
+  })
+}
+
+test "an order is refused with no disagreement if the others only contradict each other" {
+  with_server(() => {
+    skew("gps", 20_000)
+    skew("galileo", -20_000)
+    skew("ptp", 10_000)
+    skew("irig", -10_000)
+    reply = ask(`{"op":"follow","source":"ntp"}`)
+    expect not reply.at("ok").bool() and reply.at("error").text() == "unconfirmed"
+    expect reply.at("disagreement").json() == "[]"
+    expect poll_time().at("mode").text() == "holdover"
+  })
+}
+
+test "an order can name a source that's delayed by just under a second" {
+  with_server(() => {
+    delay("gps", second - 1)
+    expect verdicts()[0] == "confirmed"
+    expect status().at("references").item(0).at("error_ns").int() == 500_000_100
+    follow("gps")
   })
 }
 

@@ -4,7 +4,7 @@ import server/scenarios { move_clock, wait }
 import ../units { millisecond, second }
 import ./helpers {
   all_sources, ask, follow, poll_time, reconnect, remove, restart, skew, status, timestamp,
-  with_server,
+  verdicts, with_server,
 }
 
 with scenarios
@@ -81,5 +81,22 @@ test "after a restart, the clock is out of service until it has a reference to s
     wait(1s)
     expect 3_590 * second < before - timestamp() < 3_594 * second
     expect poll_time().at("boot").int() == 2
+  })
+}
+
+test "out of service, status has null for all that the clock doesn't know" {
+  with_server(() => {
+    remove(all_sources)
+    restart()
+    shown = status()
+    expect shown.at("mode").text() == "out_of_service"
+    for field in ["source", "drift_ppb", "drift_error_ppb", "true_error_ns"] {
+      expect shown.root().json().contains("\"{field}\":null")
+    }
+
+    expect verdicts() == ["silent", "silent", "silent", "silent", "silent"]
+    for reference in shown.at("references").items() {
+      expect reference.json().contains(`"error_ns":null`) and reference.at("removed").bool()
+    }
   })
 }
