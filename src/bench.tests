@@ -1,53 +1,46 @@
+import ./bench_helpers { new_bench, read_clock, source_of, stage_all }
 import ./references { Skew }
 import ./units { microsecond, millisecond }
 
-const noon = 1_800_000_000 * second
-
-fn Bench.read(edit self) -> Stamp { @stamp() else panic("the clock is in service") }
-
-fn Bench.error(edit self) -> Int { @read().time - @now }
-
-fn Bench.stage_all(edit self, fault: Fault) {
-  for source in Source.all { @stage(source, fault) }
-}
+fn Bench.error(edit self) -> Int { read_clock(edit self).time - @now }
 
 test "the clock keeps close to a healthy reference" {
-  var bench = Bench(noon)
+  var bench = new_bench()
   for _ in 0..300 {
     bench.advance(1_300 * millisecond)
-    stamp = bench.read()
+    stamp = read_clock(edit bench)
     expect (stamp.time - bench.now).abs() <= stamp.error_bound < 20 * microsecond
   }
 }
 
 test "once it has learned its drift, the clock is within a tenth of a microsecond" {
-  var bench = Bench(noon)
+  var bench = new_bench()
   bench.advance(120 * second)
   for _ in 0..300 {
     bench.advance(1_300 * millisecond)
-    expect bench.error().abs() < 100 and bench.read().error_bound < microsecond
+    expect bench.error().abs() < 100 and read_clock(edit bench).error_bound < microsecond
   }
 }
 
 test "an hour of holdover costs little, unless the room warms up" {
-  var steady = Bench(noon)
+  var steady = new_bench()
   steady.advance(120 * second)
-  steady.stage_all(:remove)
+  stage_all(edit steady, :remove)
   var warmed = copy steady
   warmed.set_room(450)
 
   // A majority pins the time to 400 ns at each end of a minute. That's 14 ppb, and 18 with wander.
   steady.advance(3_600 * second)
-  expect steady.error().abs() <= steady.read().error_bound < 18 * 3_600 + microsecond
+  expect steady.error().abs() <= read_clock(edit steady).error_bound < 18 * 3_600 + microsecond
 
   warmed.advance(3_600 * second)
-  expect 4 * millisecond < -warmed.error() <= warmed.read().error_bound < 6 * millisecond
+  expect 4 * millisecond < -warmed.error() <= read_clock(edit warmed).error_bound < 6 * millisecond
 }
 
 test "a spell on ntp alone doesn't spoil the holdover that follows" {
-  var bench = Bench(noon)
+  var bench = new_bench()
   bench.advance(120 * second)
-  bench.stage_all(:remove)
+  stage_all(edit bench, :remove)
   bench.stage(:ntp, :reconnect)
   bench.advance(300 * second)
   bench.stage(:ntp, :remove)
@@ -56,7 +49,7 @@ test "a spell on ntp alone doesn't spoil the holdover that follows" {
 }
 
 test "with only gps and ntp, the clock learns its new drift after the room warms" {
-  var bench = Bench(noon)
+  var bench = new_bench()
   bench.advance(120 * second)
   for source in [Source.galileo, :ptp, :irig] { bench.stage(source, :remove) }
   bench.set_room(450)
@@ -65,14 +58,14 @@ test "with only gps and ntp, the clock learns its new drift after the room warms
 }
 
 test "delays on the other references aren't mistaken for drift" {
-  var bench = Bench(noon)
+  var bench = new_bench()
   for source in [Source.ptp, :irig, :ntp] { bench.stage(source, :delay(millisecond)) }
   bench.advance(3_600 * second)
   expect bench.error().abs() < 100
 }
 
 test "a jump in the source that the majority lets by isn't mistaken for drift" {
-  var bench = Bench(noon)
+  var bench = new_bench()
   for source in [Source.galileo, :ptp, :irig] { bench.stage(source, :remove) }
   bench.advance(150 * second)
   bench.stage(:gps, each(:skew(20 * microsecond), :delay(40 * microsecond)))
@@ -81,9 +74,9 @@ test "a jump in the source that the majority lets by isn't mistaken for drift" {
 }
 
 test "a jump in every reference isn't mistaken for drift" {
-  var bench = Bench(noon)
+  var bench = new_bench()
   bench.advance(150 * second)
-  bench.stage_all(:skew(100 * microsecond))
+  stage_all(edit bench, :skew(100 * microsecond))
   for _ in 0..100 {
     bench.advance(second)
     expect bench.appliance.servo?.drift.has(bench.oscillator.drift()) == true
@@ -93,21 +86,21 @@ test "a jump in every reference isn't mistaken for drift" {
 }
 
 test "ordered to follow a delayed source, the clock is late by half the delay, and admits it" {
-  var bench = Bench(noon)
+  var bench = new_bench()
   bench.stage(:ptp, :delay(2 * millisecond))
   expect bench.follow(:ptp) is none
   bench.advance(120 * second)
   expect (bench.error() + millisecond).abs() < 400
-  expect -bench.error() <= bench.read().error_bound < millisecond + 2 * microsecond
+  expect -bench.error() <= read_clock(edit bench).error_bound < millisecond + 2 * microsecond
 }
 
 test "the clock steers by the source that it keeps" {
-  var bench = Bench(noon)
+  var bench = new_bench()
   bench.set_dwell(120)
   bench.stage(:gps, :delay(2 * millisecond))
   bench.advance(119 * second)
   expect (bench.error() + millisecond).abs() < 100
-  expect -bench.error() <= bench.read().error_bound
+  expect -bench.error() <= read_clock(edit bench).error_bound
 
   bench.advance(120 * second)
   expect bench.error().abs() < 150
@@ -115,13 +108,13 @@ test "the clock steers by the source that it keeps" {
 
 // Over five minutes, with gps skewed just enough for noise to decide whether it's preferred.
 fn changes_of_source(dwell: Dwell) -> Int {
-  var bench = Bench(noon), changes = 0
+  var bench = new_bench(), changes = 0
   bench.set_dwell(dwell)
   bench.stage(:gps, :skew(500))
   for _ in 0..300 {
-    before = bench.appliance.selector.selected?.source
+    before = source_of(bench)
     bench.advance(second)
-    if bench.appliance.selector.selected?.source != before { changes += 1 }
+    if source_of(bench) != before { changes += 1 }
   }
 
   changes
@@ -133,7 +126,7 @@ test "a dwell stops the source from flickering" {
 }
 
 test "a skewed minority doesn't move the clock" {
-  var bench = Bench(noon)
+  var bench = new_bench()
   bench.stage(:gps, :skew(second))
   bench.stage(:galileo, :skew(second))
   bench.advance(600 * second)
@@ -141,42 +134,42 @@ test "a skewed minority doesn't move the clock" {
 }
 
 test "the bound holds when just half of the references are wrong" {
-  var bench = Bench(noon)
+  var bench = new_bench()
   for source in [Source.galileo, :ptp, :irig] { bench.stage(source, :remove) }
 
   // That's too little for ntp to contradict it.
   bench.stage(:gps, :skew(20 * microsecond))
   bench.advance(200 * second)
-  expect 19 * microsecond < bench.error() <= bench.read().error_bound < 100 * microsecond
+  expect 19 * microsecond < bench.error() <= read_clock(edit bench).error_bound < 100 * microsecond
 }
 
 test "when every reference moves, the clock follows gradually, and admits the gap meanwhile" {
-  var bench = Bench(noon)
+  var bench = new_bench()
   direction = each(1, -1)
-  bench.stage_all(:skew(Skew(direction * 100 * millisecond)))
+  stage_all(edit bench, :skew(Skew(direction * 100 * millisecond)))
   bench.advance(101 * second)
   expect 49 * millisecond < direction * bench.error() < 51 * millisecond
-  expect 49 * millisecond < bench.read().error_bound < 51 * millisecond
+  expect 49 * millisecond < read_clock(edit bench).error_bound < 51 * millisecond
 
   bench.advance(300 * second)
   expect (direction * bench.error() - 100 * millisecond).abs() < 100
 }
 
 test "without a reference the bound grows each second, and it shrinks when one returns" {
-  var bench = Bench(noon)
+  var bench = new_bench()
   bench.advance(600 * second)
-  bench.stage_all(:remove)
-  var bound = bench.read().error_bound
+  stage_all(edit bench, :remove)
+  var bound = read_clock(edit bench).error_bound
   for _ in 0..1_000 {
     bench.advance(second + millisecond)
-    stamp = bench.read()
+    stamp = read_clock(edit bench)
     expect stamp.error_bound > bound and (stamp.time - bench.now).abs() <= stamp.error_bound
     bound = stamp.error_bound
   }
 
   bench.stage(:ptp, :reconnect)
   bench.advance(30 * second)
-  expect bench.read().error_bound < microsecond
+  expect read_clock(edit bench).error_bound < microsecond
 }
 
 test "a skip can reach the last date, but not pass it" {
@@ -188,12 +181,12 @@ test "a skip can reach the last date, but not pass it" {
 test "at the last date, the clock can be as wrong as any skew makes it" {
   var bench = Bench(last_date - 200 * second)
   most = each(1, -1) * 1_000_000_000 * second
-  bench.stage_all(:skew(Skew(most)))
+  stage_all(edit bench, :skew(Skew(most)))
   bench.restart()
   bench.advance(100 * second)
   expect (bench.error() - most).abs() < 10 * microsecond
 
-  bench.stage_all(:skew(Skew(-most)))
+  stage_all(edit bench, :skew(Skew(-most)))
   bench.advance(100 * second)
-  expect (bench.read().error_bound - 2 * most.abs()).abs() < second
+  expect (read_clock(edit bench).error_bound - 2 * most.abs()).abs() < second
 }

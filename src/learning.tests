@@ -1,6 +1,7 @@
 // Lets the clock learn its drift among generated references, disturbs them, and checks the drift at
 // every second, since a holdover could begin at any of them.
 import ./bench { Bench }
+import ./bench_helpers { new_bench, source_of, stage_all }
 import ./references { Delay, Fault, Skew }
 import ./units { second }
 import ./vote { Source }
@@ -27,12 +28,12 @@ fn check_keeps_drift(edit bench: Bench, seconds: Int) {
 }
 
 fn seconds_to_learn(bench: Bench) -> Int {
-  60 * if bench.appliance.selector.selected?.source == :ntp { 80 } else { 3 }
+  60 * if source_of(bench) == :ntp { 80 } else { 3 }
 }
 
 // A clock that has learned its drift from `source`, which answers whatever its condition.
 fn taught_by(source: Source, conditions: [Condition; 5]) -> Bench {
-  var bench = Bench(1_800_000_000 * second)
+  var bench = new_bench()
   for at, each in Source.all {
     match conditions[at] {
       :healthy => {}
@@ -90,10 +91,10 @@ test "a learned drift is kept through any one step, on whatever source the clock
 ) {
   var bench = taught_by(first, conditions)
   for switch in switches { make_switch(edit bench, switch) }
-  if bench.appliance.selector.selected is none { bench.stage(other, :reconnect) }
+  if source_of(bench) is none { bench.stage(other, :reconnect) }
   check_keeps_drift(edit bench, wait)
 
-  selected = bench.appliance.selector.selected?.source else panic("no reference is skewed yet")
+  selected = source_of(bench) else panic("no reference is skewed yet")
   for fault in [Fault.skew(Skew(size.ns())), :skew(Skew(-size.ns())), :delay(Delay(size.ns()))] {
     check_step(bench, [selected], fault)
     check_step(bench, [other], fault)
@@ -132,7 +133,7 @@ test "a drift that a creep has taught is unlearned in time, on any source" (
 ) {
   var bench = taught_by(source, conditions)
   for count in 1..=seconds_to_learn(bench) + seconds {
-    for each in Source.all { bench.stage(each, :skew(Skew(count * creep))) }
+    stage_all(edit bench, :skew(Skew(count * creep)))
     bench.advance(second)
   }
 

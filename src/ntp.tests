@@ -1,16 +1,11 @@
 import ./bench { NtpLimit }
+import ./bench_helpers { new_bench, read_clock, stage_all }
 import ./ntp_client { Heard, ntp_request, ntp_time, refusal_hex }
 import ./units { microsecond, millisecond, second }
-
-const noon = 1_800_000_000 * second
 
 fn poll(edit bench: Bench) -> Heard {
   request = ntp_packet.parse(ntp_request()) else panic("it's a request")
   Heard(answer(edit bench, request) else panic("no silence was staged"))
-}
-
-fn remove_all(edit bench: Bench) {
-  for source in Source.all { bench.stage(source, :remove) }
 }
 
 test "a reply names the selected source, and is a stratum below ntp" {
@@ -22,14 +17,14 @@ test "a reply names the selected source, and is a stratum below ntp" {
     (Source.ntp, "NTP\0", 2),
   )
 
-  var bench = Bench(noon)
+  var bench = new_bench()
   expect bench.follow(source) is none
   heard = poll(edit bench)
   expect heard.leap == 0 and heard.id == id and heard.stratum == stratum
 }
 
 test "the reference timestamp is the clock's time at its last tick with a majority" {
-  var bench = Bench(noon)
+  var bench = new_bench()
   first = poll(edit bench)
   expect first.reference == first.receive
 
@@ -38,7 +33,7 @@ test "the reference timestamp is the clock's time at its last tick with a majori
   expect following.reference == bench.appliance.servo.map(servo => ntp_time(servo.dial.start))
 
   // A majority that comes and goes between two ticks doesn't count.
-  remove_all(edit bench)
+  stage_all(edit bench, :remove)
   bench.advance(5 * second)
   bench.stage(:gps, :reconnect)
   expect poll(edit bench).reference == following.reference
@@ -52,7 +47,7 @@ test "the reference timestamp is the clock's time at its last tick with a majori
 }
 
 test "after a restart, a poll is refused until the clock is set, though it has a source" {
-  var bench = Bench(noon)
+  var bench = new_bench()
   bench.restart()
   expect poll(edit bench).hex == refusal_hex("INIT")
 
@@ -61,11 +56,11 @@ test "after a restart, a poll is refused until the clock is set, though it has a
 }
 
 test "the limit is compared with the transmit timestamp's bound, to the nanosecond" {
-  var bench = Bench(noon)
+  var bench = new_bench()
   expect bench.follow(each(Source.gps, Source.ntp)) is none
   var twin = copy bench, strict = copy bench
-  receive = twin.stamp() else panic("the clock is in service")
-  transmit = twin.stamp() else panic("the clock is in service")
+  receive = read_clock(edit twin)
+  transmit = read_clock(edit twin)
   expect transmit.error_bound == receive.error_bound + 1
 
   bench.set_ntp_limit(NtpLimit(transmit.error_bound))
@@ -79,7 +74,7 @@ test "the limit is compared with the transmit timestamp's bound, to the nanoseco
 // The bound allows for the same range either way, but only the first is in the middle of it.
 test "an hour of holdover makes a dispersion of 5, or 6 if it begins a second later" {
   (seconds, bound, units) = each((600, 65, 5), (601, 83, 6))
-  var bench = Bench(noon)
+  var bench = new_bench()
   bench.advance(600 * second)
   bench.stage(:gps, :skew(3 * millisecond))
   expect bench.follow(:ntp) is none
@@ -87,8 +82,8 @@ test "an hour of holdover makes a dispersion of 5, or 6 if it begins a second la
   bench.cancel_order()
 
   bench.advance(seconds * second)
-  remove_all(edit bench)
+  stage_all(edit bench, :remove)
   bench.advance(3_600 * second)
   expect poll(edit bench).dispersion == units
-  expect bench.stamp() is some(stamp) and stamp.error_bound / microsecond == bound
+  expect read_clock(edit bench).error_bound / microsecond == bound
 }

@@ -1,10 +1,11 @@
+import ./bench_helpers { new_bench }
 import ./units { second }
 
 fn reply_to(edit bench: Bench, request: Str) -> Text? { answer(edit bench, try parse(request)) }
 
 // Renaming a field would leave every claim true, and break every caller.
 test "each kind of reply is spelled as README.md shows" {
-  var bench = Bench(1_800_000_000 * second)
+  var bench = new_bench()
   expect reply_to(edit bench, `{"op":"time","id":1}`)
     == `{"id":1,"ok":true,"time":"2027-01-15T08:00:00.000000020Z","time_ns":"1800000000000000020",`
       + `"error_bound_ns":10413,"mode":"following","source":"gps","boot":1}`

@@ -2,6 +2,7 @@
 // NOTES.md from what a caller sees and from the true time.
 import json
 import ./bench { Bench, NtpFault, NtpLimit }
+import ./bench_helpers { new_bench, read_clock, source_of, stage_all }
 import ./datasheet
 import ./ntp
 import ./ntp_client { Heard, ntp_request, ntp_time, refusal_hex }
@@ -70,9 +71,7 @@ fn take_step(edit bench: Bench, step: Step) {
   match step {
     :wait(pause) => bench.advance(pause.ns)
     :skew(source, size, is_ahead) => bench.stage(source, :skew(skew_of(size, is_ahead)))
-    :skew_all(size, is_ahead) => for source in Source.all {
-      bench.stage(source, :skew(skew_of(size, is_ahead)))
-    }
+    :skew_all(size, is_ahead) => stage_all(edit bench, :skew(skew_of(size, is_ahead)))
     :split(size) => {
       mend_all(edit bench)
       bench.stage(:ntp, :remove)
@@ -80,7 +79,7 @@ fn take_step(edit bench: Bench, step: Step) {
     }
     :delay(source, size) => bench.stage(source, :delay(Delay(size.ns)))
     :remove(source) => bench.stage(source, :remove)
-    :remove_all => for source in Source.all { bench.stage(source, :remove) }
+    :remove_all => stage_all(edit bench, :remove)
     :reconnect(source) => bench.stage(source, :reconnect)
     :set_room(temperature) => bench.set_room(temperature)
     :follow(source) => check_order(edit bench, source)
@@ -218,7 +217,7 @@ fn stays_without_reference(bench: Bench, step: Step) -> Bool {
 }
 
 fn check_rules(steps: [Step]) {
-  var bench = Bench(1_800_000_000 * second), watcher = Watcher {}
+  var bench = new_bench(), watcher = Watcher {}
   for step in steps {
     had_no_reference = stays_without_reference(bench, step)
     take_step(edit bench, step)
@@ -250,7 +249,7 @@ test "the rules hold in a long holdover, from any temperature to any other" (
 }
 
 fn bench_after(steps: [(Step, Pause)]) -> Bench {
-  var bench = Bench(1_800_000_000 * second)
+  var bench = new_bench()
   for (step, pause) in steps {
     take_step(edit bench, step)
     bench.advance(pause.ns)
@@ -270,7 +269,7 @@ test "a few minutes of healthy references undo any wrong lesson" (steps: List<(S
 fn check_has_recovered(bench: Bench) {
   check_each_wait(bench, :blink, times: 400)
   var alone = copy bench
-  take_step(edit alone, :remove_all)
+  stage_all(edit alone, :remove)
   check_each_wait(alone, :window, times: 60)
 }
 
@@ -287,9 +286,9 @@ fn check_each_wait(take bench: Bench, pause: Pause, times: Int) {
 type Creep = Int where -700 <= it <= 700
 
 fn misled_by(creep: Creep, seconds: Int) -> Bench {
-  var bench = Bench(1_800_000_000 * second)
+  var bench = new_bench()
   for left in reverse 0..seconds {
-    for source in Source.all { bench.stage(source, :skew(Skew(left * creep))) }
+    stage_all(edit bench, :skew(Skew(left * creep)))
     bench.advance(second)
   }
 
@@ -311,7 +310,7 @@ test "the clock unlearns a wrong drift while the temperature swings" {
 
 test "any one healthy reference undoes a wrong drift" {
   var bench = misled_by(100, seconds: 120)
-  take_step(edit bench, :remove_all)
+  stage_all(edit bench, :remove)
   bench.stage(each(Source.all), :reconnect)
   bench.advance(180 * second)
   check_has_recovered(bench)
@@ -319,14 +318,14 @@ test "any one healthy reference undoes a wrong drift" {
 
 test "a delayed reference undoes a wrong drift too" {
   var bench = misled_by(300, seconds: 130)
-  take_step(edit bench, :remove_all)
+  stage_all(edit bench, :remove)
   bench.stage(:ntp, :reconnect)
   bench.stage(:ntp, :delay(1))
   bench.advance(3_600 * second)
 
   bench.stage(:ntp, :remove)
   bench.advance(3_600 * second)
-  stamp = bench.stamp() else panic("the clock is in service")
+  stamp = read_clock(edit bench)
   expect (stamp.time - bench.now).abs() <= stamp.error_bound
 }
 
@@ -357,7 +356,7 @@ test "any right references undo any creep, whatever their delays and the room do
 
 // The nanoseconds that the clock would gain in 100 seconds on its own.
 fn gain_in_holdover(take bench: Bench) -> Int? {
-  take_step(edit bench, :remove_all)
+  stage_all(edit bench, :remove)
   bench.advance(2 * second)  // This ends any correction.
   before = try bench.true_error()
   bench.advance(100 * second)
@@ -384,7 +383,7 @@ test "whatever came before, the clock learns its drift from any source that it c
 }
 
 fn seconds_to_learn(bench: Bench) -> Int {
-  60 * if bench.appliance.selector.selected?.source == :ntp { 80 } else { 3 }
+  60 * if source_of(bench) == :ntp { 80 } else { 3 }
 }
 
 fn check_learns_drift(take bench: Bench) {
@@ -401,14 +400,14 @@ fn check_learns_drift(take bench: Bench) {
 }
 
 test "the clock learns its drift from ntp, once a dwell on a delayed source has run out" {
-  var bench = Bench(1_800_000_000 * second)
+  var bench = new_bench()
   bench.set_dwell(3)
   for source in [Source.gps, :galileo, :ptp, :irig] { bench.stage(source, :delay(second - 1)) }
-  expect bench.appliance.selector.selected?.source == :gps
+  expect source_of(bench) == :gps
   check_learns_drift(bench)
 
   bench.advance(4 * second)
-  expect bench.appliance.selector.selected?.source == :ntp
+  expect source_of(bench) == :ntp
 }
 
 test "the drift that status shows is the one that the clock cancels" (steps: List<(Step, Pause)>) {
@@ -440,8 +439,8 @@ fn check_ntp_poll(edit bench: Bench, fault: NtpFault, limit: Int) {
     return
   }
 
-  receive = twin.stamp() else panic("the clock is in service")
-  transmit = twin.stamp() else panic("the clock is in service")
+  receive = read_clock(edit twin)
+  transmit = read_clock(edit twin)
   expect heard.receive == ntp_time(receive.time) and heard.transmit == ntp_time(transmit.time)
   expect heard.leap == if transmit.error_bound > limit { 3 } else { 0 }
   expect (heard.stratum == 16) == (heard.leap == 3)
@@ -458,7 +457,7 @@ fn check_ntp_poll(edit bench: Bench, fault: NtpFault, limit: Int) {
 test "an NTP client sees the clock that `time` reads, whatever a test does" (
   steps: List<(Step, Pause, NtpFault, Amount)>,
 ) {
-  var bench = Bench(1_800_000_000 * second)
+  var bench = new_bench()
   for (step, pause, drawn_fault, amount) in steps {
     limit = NtpLimit(amount.ns.clamp(1, 16 * second))
     bench.set_ntp_limit(limit)
@@ -515,7 +514,7 @@ fn Chooser.check(edit self, edit bench: Bench, step: Step) {
   }
 
   @choose(readings, is_afresh: step is :auto)
-  expect bench.appliance.selector.selected?.source == @source
+  expect source_of(bench) == @source
 }
 
 fn one_poll_at_a_time(step: Step) -> List<Step> {
@@ -533,7 +532,7 @@ test "the source is the one that a slow model selects, at every poll" (
   stay: Stay,
   steps: List<(Step, Source, Pause)>,
 ) {
-  var bench = Bench(1_800_000_000 * second), model = Chooser { source: :gps }
+  var bench = new_bench(), model = Chooser { source: :gps }
   model.check(edit bench, :dwell(stay))
   for (step, mended, pause) in steps {
     // A source that's mended gives the clock something to prefer.

@@ -1,0 +1,21 @@
+// What the tests that drive a bench directly, with no server, have in common.
+import ./bench { Bench }
+import ./references { Fault }
+import ./servo { Stamp }
+import ./units { second }
+import ./vote { Source }
+
+// 2027-01-15T08:00:00Z
+const start_date = 1_800_000_000 * second
+
+pub fn new_bench() -> Bench { Bench(start_date) }
+
+pub fn stage_all(edit bench: Bench, fault: Fault) {
+  for source in Source.all { bench.stage(source, fault) }
+}
+
+pub fn read_clock(edit bench: Bench) -> Stamp {
+  bench.stamp() else panic("the clock is in service")
+}
+
+pub fn source_of(bench: Bench) -> Source? { bench.appliance.selector.selected?.source }
