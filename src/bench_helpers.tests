@@ -1,5 +1,7 @@
 // What the tests that drive a bench directly, with no server, have in common.
+import json
 import ./bench { Bench }
+import ./protocol
 import ./references { Fault }
 import ./servo { Stamp }
 import ./units { second }
@@ -19,3 +21,8 @@ pub fn read_clock(edit bench: Bench) -> Stamp {
 }
 
 pub fn source_of(bench: Bench) -> Source? { bench.appliance.selector.selected?.source }
+
+pub fn ask(edit bench: Bench, take request: json.Writer) -> json.Doc {
+  parsed = protocol.parse(request.finish()) else panic("it has an op")
+  json.parse(protocol.answer(edit bench, parsed))
+}

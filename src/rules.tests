@@ -2,161 +2,18 @@
 // NOTES.md from what a caller sees and from the true time.
 import json
 import ./bench { Bench, NtpFault, NtpLimit }
-import ./bench_helpers { new_bench, read_clock, source_of, stage_all }
+import ./bench_helpers { ask, new_bench, read_clock, source_of, stage_all }
 import ./datasheet
 import ./ntp
 import ./ntp_client { Heard, ntp_request, ntp_time, refusal_hex }
 import ./ntp_packet
-import ./protocol
 import ./references { Delay, Faults, Skew }
-import ./selector { Dwell }
 import ./servo { Stamp }
 import ./span { Span }
+import ./steps { Amount, Pause, Stay, Step, bench_after, mend_all, take_step }
 import ./units { Temperature, microsecond, millisecond, second }
 import ./vote { Reading, Source }
-
-// Each is near a threshold: a reference's accuracy, the poll's timeout or the largest skew.
-table Amount | ns: Int {
-  zero       | 0
-  slight     | 300
-  small      | 2 * microsecond
-  medium     | 70 * microsecond
-  large      | second - 1
-  huge       | 1_000_000_000 * second
-}
-
-table Pause | ns: Int {
-  instant   | 1
-  blink     | 333 * millisecond
-  tick      | second
-  window    | 61 * second
-}
-
-table Stay | seconds: Dwell {
-  off      | 0
-  one_tick | 1
-  brief    | 3
-  minute   | 60
-  longest  | 3_600
-}
-
-type Step =
-  | wait(Pause)
-  | skew(Source, Amount, is_ahead: Bool)
-  | skew_all(Amount, is_ahead: Bool)
-  | split(Amount)  // two against two, which is a tie unless the amount is slight
-  | delay(Source, Amount)
-  | remove(Source)
-  | remove_all
-  | reconnect(Source)
-  | set_room(Temperature)
-  | follow(Source)
-  | auto
-  | dwell(Stay)
-  | restart
-
-fn skew_of(size: Amount, is_ahead: Bool) -> Skew {
-  Skew(if is_ahead { size.ns } else { -size.ns })
-}
-
-fn mend_all(edit bench: Bench) {
-  for source in Source.all {
-    bench.stage(source, :skew(0))
-    bench.stage(source, :delay(0))
-    bench.stage(source, :reconnect)
-  }
-}
-
-fn take_step(edit bench: Bench, step: Step) {
-  match step {
-    :wait(pause) => bench.advance(pause.ns)
-    :skew(source, size, is_ahead) => bench.stage(source, :skew(skew_of(size, is_ahead)))
-    :skew_all(size, is_ahead) => stage_all(edit bench, :skew(skew_of(size, is_ahead)))
-    :split(size) => {
-      mend_all(edit bench)
-      bench.stage(:ntp, :remove)
-      for source in [Source.gps, :ptp] { bench.stage(source, :skew(Skew(size.ns))) }
-    }
-    :delay(source, size) => bench.stage(source, :delay(Delay(size.ns)))
-    :remove(source) => bench.stage(source, :remove)
-    :remove_all => stage_all(edit bench, :remove)
-    :reconnect(source) => bench.stage(source, :reconnect)
-    :set_room(temperature) => bench.set_room(temperature)
-    :follow(source) => check_order(edit bench, source)
-    :auto => bench.cancel_order()
-    :dwell(stay) => bench.set_dwell(stay.seconds)
-    :restart => bench.restart()
-  }
-}
-
-// A slow model of the vote. If a group of readings share any instant, they share the last of their
-// starts.
-fn is_in_a_majority(reading: Reading, readings: [Reading]) -> Bool {
-  readings.any(last => {
-    group = readings.filter(other => other.time.low <= last.time.low <= other.time.high)
-    group.has(reading) and 2 * group.size > readings.size
-  })
-}
-
-fn has_reference(bench: Bench) -> Bool {
-  readings = bench.appliance.selector.readings
-  readings.any(reading => is_in_a_majority(reading, readings))
-}
-
-fn ask(edit bench: Bench, take request: json.Writer) -> json.Doc {
-  parsed = protocol.parse(request.finish()) else panic("it has an op")
-  json.parse(protocol.answer(edit bench, parsed))
-}
-
-fn check_order(edit bench: Bench, source: Source) {
-  before = bench.appliance.selector
-  reply = ask(edit bench, json.object().text("op", "follow").text("source", source.name))
-  after = bench.appliance.selector
-
-  heard = before.readings.first_where(reading => reading.source == source)
-  if heard is some(confirmed) and is_in_a_majority(confirmed, before.readings) {
-    expect reply.at("ok").bool() and after.selected == confirmed and after.ordered == source
-    return
-  }
-
-  expect not reply.at("ok").bool() and after == before
-  error = reply.at("error").text()
-  time = heard?.time else {
-    expect error == "silent"
-    return
-  }
-
-  opponents = before.readings.filter(other => gap(time, other.time) > 0)
-  is_outvoted = 2 * opponents.size > before.readings.size
-  expect error == if is_outvoted { "contradicted" } else { "unconfirmed" }
-
-  rows = reply.at("disagreement").items().list()
-  expect rows.map(row => row.at("with").text()) == opponents.map(other => "{other.source.name}")
-  for at, other in opponents {
-    offset = rows[at].at("offset_ns").int()
-    tolerance = rows[at].at("tolerance_ns").int()
-    expect tolerance == staged_error(bench, source) + staged_error(bench, other.source)
-
-    // A reading's noise is up to half of its source's accuracy.
-    expect (offset - staged_offset(bench, source) + staged_offset(bench, other.source)).abs()
-      <= (source.accuracy + other.source.accuracy) / 2
-
-    // What their errors can't explain is the gap between them, less a nanosecond of rounding.
-    expect 0 <= gap(time, other.time) - (offset.abs() - tolerance) <= 1
-  }
-}
-
-fn gap(a: Span, b: Span) -> Int { max(a.low - b.high, b.low - a.high) }
-
-// What README.md says that a source's faults do to its readings.
-fn staged_offset(bench: Bench, source: Source) -> Int {
-  faults = bench.references.faults_of(source)
-  faults.skew - faults.delay.ceil_div(2)
-}
-
-fn staged_error(bench: Bench, source: Source) -> Int {
-  source.accuracy + bench.references.faults_of(source).delay.ceil_div(2)
-}
+import ./vote_model { has_reference, is_in_a_majority, largest_group }
 
 fn faults_of_answering(bench: Bench) -> List<Faults> {
   Source.all
@@ -246,16 +103,6 @@ test "the rules hold in a long holdover, from any temperature to any other" (
   steps.extend([if is_tie { :split(:medium) } else { :remove_all }, :set_room(held_at)])
   steps.grow_by(30, :wait(:window))
   check_rules(steps)
-}
-
-fn bench_after(steps: [(Step, Pause)]) -> Bench {
-  var bench = new_bench()
-  for (step, pause) in steps {
-    take_step(edit bench, step)
-    bench.advance(pause.ns)
-  }
-
-  bench
 }
 
 test "a few minutes of healthy references undo any wrong lesson" (steps: List<(Step, Pause)>) {
@@ -487,12 +334,6 @@ fn Chooser.choose(edit self, readings: [Reading], is_afresh: Bool) {
 
   if next != @source { @ticks = 0 }
   @source = next
-}
-
-fn largest_group(reading: Reading, readings: [Reading]) -> Int {
-  starts = readings.map(each => each.time.low).filter(start => reading.time.has(start))
-  starts.map(start => readings.count(each => each.time.has(start))).max()
-    else panic("a reading has its own start")
 }
 
 // The step has to make one poll at most.
