@@ -1,7 +1,9 @@
-import ./bench { NtpLimit }
+import ./bench { NtpFault, NtpLimit }
 import ./bench_helpers { new_bench, read_clock, stage_all }
 import ./ntp_client { Heard, ntp_request, ntp_time, refusal_hex }
+import ./steps { Amount, Pause, Step, take_step }
 import ./units { microsecond, millisecond, second }
+import ./vote_model { has_reference }
 
 fn poll(edit bench: Bench) -> Heard {
   request = ntp_packet.parse(ntp_request()) else panic("it's a request")
@@ -86,4 +88,50 @@ test "an hour of holdover makes a dispersion of 5, or 6 if it begins a second la
   bench.advance(3_600 * second)
   expect poll(edit bench).dispersion == units
   expect read_clock(edit bench).error_bound / microsecond == bound
+}
+
+// Checks an NTP reply against the two timestamps that a twin of the bench gives.
+fn check_ntp_poll(edit bench: Bench, fault: NtpFault, limit: Int) {
+  var twin = copy bench
+  request = ntp_packet.parse(ntp_request()) else panic("it's a request")
+  reply = answer(edit bench, request)
+  expect (reply is none) == (fault is :silent)
+
+  heard = Heard(reply else return)
+  if fault is not :mended or twin.appliance.mode() is :out_of_service {
+    expect heard.hex
+      == refusal_hex(if fault is :mended { "INIT" } else { fault.name.upper_ascii() })
+    return
+  }
+
+  receive = read_clock(edit twin)
+  transmit = read_clock(edit twin)
+  expect heard.receive == ntp_time(receive.time) and heard.transmit == ntp_time(transmit.time)
+  expect heard.leap == if transmit.error_bound > limit { 3 } else { 0 }
+  expect (heard.stratum == 16) == (heard.leap == 3)
+  expect (heard.id == "HOLD") == not has_reference(bench)
+  if transmit.error_bound >= 65_536 * second {
+    expect heard.dispersion == 0xFFFF_FFFF
+  } else {
+    expect 0 <= heard.dispersion * second - transmit.error_bound * 65_536 < second
+  }
+
+  expect bench.stamp() == twin.stamp()
+}
+
+test "an NTP client sees the clock that `time` reads, whatever a test does" (
+  steps: List<(Step, Pause, NtpFault, Amount)>,
+) {
+  var bench = new_bench()
+  for (step, pause, drawn_fault, amount) in steps {
+    limit = NtpLimit(amount.ns.clamp(1, 16 * second))
+    bench.set_ntp_limit(limit)
+    bench.stage_ntp_fault(drawn_fault)
+    take_step(edit bench, step)
+    check_ntp_poll(edit bench, drawn_fault, limit)
+
+    bench.stage_ntp_fault(:mended)
+    bench.advance(pause.ns)
+    check_ntp_poll(edit bench, :mended, limit)
+  }
 }

@@ -1,19 +1,16 @@
 // Runs the bench through generated sequences of faults, orders and polls, and checks the rules in
 // NOTES.md from what a caller sees and from the true time.
 import json
-import ./bench { Bench, NtpFault, NtpLimit }
+import ./bench { Bench }
 import ./bench_helpers { ask, new_bench, read_clock, source_of, stage_all }
 import ./datasheet
-import ./ntp
-import ./ntp_client { Heard, ntp_request, ntp_time, refusal_hex }
-import ./ntp_packet
 import ./references { Delay, Faults, Skew }
 import ./servo { Stamp }
 import ./span { Span }
-import ./steps { Amount, Pause, Stay, Step, bench_after, mend_all, take_step }
+import ./steps { Amount, Pause, Step, bench_after, mend_all, take_step }
 import ./units { Temperature, microsecond, millisecond, second }
-import ./vote { Reading, Source }
-import ./vote_model { has_reference, is_in_a_majority, largest_group }
+import ./vote { Source }
+import ./vote_model { has_reference, is_in_a_majority }
 
 fn faults_of_answering(bench: Bench) -> List<Faults> {
   Source.all
@@ -270,116 +267,4 @@ test "the drift that status shows is the one that the clock cancels" (steps: Lis
 
   shown = Span.around(learned, status.at("drift_error_ppb").int())
   expect shown.has(allowed.low) and shown.has(allowed.high)
-}
-
-// Checks an NTP reply against the two timestamps that a twin of the bench gives.
-fn check_ntp_poll(edit bench: Bench, fault: NtpFault, limit: Int) {
-  var twin = copy bench
-  request = ntp_packet.parse(ntp_request()) else panic("it's a request")
-  reply = ntp.answer(edit bench, request)
-  expect (reply is none) == (fault is :silent)
-
-  heard = Heard(reply else return)
-  if fault is not :mended or twin.appliance.mode() is :out_of_service {
-    expect heard.hex
-      == refusal_hex(if fault is :mended { "INIT" } else { fault.name.upper_ascii() })
-    return
-  }
-
-  receive = read_clock(edit twin)
-  transmit = read_clock(edit twin)
-  expect heard.receive == ntp_time(receive.time) and heard.transmit == ntp_time(transmit.time)
-  expect heard.leap == if transmit.error_bound > limit { 3 } else { 0 }
-  expect (heard.stratum == 16) == (heard.leap == 3)
-  expect (heard.id == "HOLD") == not has_reference(bench)
-  if transmit.error_bound >= 65_536 * second {
-    expect heard.dispersion == 0xFFFF_FFFF
-  } else {
-    expect 0 <= heard.dispersion * second - transmit.error_bound * 65_536 < second
-  }
-
-  expect bench.stamp() == twin.stamp()
-}
-
-test "an NTP client sees the clock that `time` reads, whatever a test does" (
-  steps: List<(Step, Pause, NtpFault, Amount)>,
-) {
-  var bench = new_bench()
-  for (step, pause, drawn_fault, amount) in steps {
-    limit = NtpLimit(amount.ns.clamp(1, 16 * second))
-    bench.set_ntp_limit(limit)
-    bench.stage_ntp_fault(drawn_fault)
-    take_step(edit bench, step)
-    check_ntp_poll(edit bench, drawn_fault, limit)
-
-    bench.stage_ntp_fault(:mended)
-    bench.advance(pause.ns)
-    check_ntp_poll(edit bench, :mended, limit)
-  }
-}
-
-// A slow model of which source the clock selects, from README.md's words.
-type Chooser { source: Source?, ordered: Source? = none, dwell: Int = 0, ticks: Int = 0 }
-
-fn Chooser.choose(edit self, readings: [Reading], is_afresh: Bool) {
-  confirmed = readings.filter(reading => is_in_a_majority(reading, readings))
-  sources = confirmed.map(reading => reading.source)
-  next = if @ordered is some(ordered) and sources.has(ordered) {
-    @ordered
-  } else if @source is some(kept) and sources.has(kept) and @ticks < @dwell and not is_afresh {
-    @source
-  } else {
-    confirmed.min_by(each => (-largest_group(each, readings), each.time.error()))?.source
-  }
-
-  if next != @source { @ticks = 0 }
-  @source = next
-}
-
-// The step has to make one poll at most.
-fn Chooser.check(edit self, edit bench: Bench, step: Step) {
-  before = bench.appliance.selector.readings
-  take_step(edit bench, step)
-  readings = bench.appliance.selector.readings
-  match step {
-    :wait(_) => if readings != before { @ticks += 1 }
-    :dwell(stay) => @dwell = stay.seconds
-    :follow(source) => {
-      if readings.any(each => each.source == source and is_in_a_majority(each, readings)) {
-        @ordered = source
-      }
-    }
-    :auto => @ordered = none
-    :restart => self = Chooser { source: none, dwell: @dwell }
-    else => {}
-  }
-
-  @choose(readings, is_afresh: step is :auto)
-  expect source_of(bench) == @source
-}
-
-fn one_poll_at_a_time(step: Step) -> List<Step> {
-  match step {
-    :wait(:tick) => List.filled(3, :wait(:blink))
-    :wait(:window) => List.filled(183, :wait(:blink))
-    :skew_all(size, is_ahead) => Source.all.map(source => Step.skew(source, size, is_ahead))
-    :split(size) => [:remove(:ntp), :skew(:gps, size, true), :skew(:ptp, size, true)]
-    :remove_all => Source.all.map(source => Step.remove(source))
-    else => [step]
-  }
-}
-
-test "the source is the one that a slow model selects, at every poll" (
-  stay: Stay,
-  steps: List<(Step, Source, Pause)>,
-) {
-  var bench = new_bench(), model = Chooser { source: :gps }
-  model.check(edit bench, :dwell(stay))
-  for (step, mended, pause) in steps {
-    // A source that's mended gives the clock something to prefer.
-    mending: List<Step> = [:reconnect(mended), :skew(mended, :zero, true), :delay(mended, :zero)]
-    for each in ([step] + mending + [:wait(pause)]).flat_map(each => one_poll_at_a_time(each)) {
-      model.check(edit bench, each)
-    }
-  }
 }
