@@ -1,8 +1,7 @@
-import ./bench_helpers { new_bench, read_clock, source_of, stage_all }
+// How the clock steers and what bound it states, in chosen cases, and how far the bench can skip.
+import ./bench_helpers { new_bench, read_clock, read_error, source_of, stage_all }
 import ./references { Skew }
 import ./units { microsecond, millisecond }
-
-fn Bench.error(edit self) -> Int { read_clock(edit self).time - @now }
 
 test "the clock keeps close to a healthy reference" {
   var bench = new_bench()
@@ -10,15 +9,6 @@ test "the clock keeps close to a healthy reference" {
     bench.advance(1_300 * millisecond)
     stamp = read_clock(edit bench)
     expect (stamp.time - bench.now).abs() <= stamp.error_bound < 20 * microsecond
-  }
-}
-
-test "once it has learned its drift, the clock is within a tenth of a microsecond" {
-  var bench = new_bench()
-  bench.advance(120 * second)
-  for _ in 0..300 {
-    bench.advance(1_300 * millisecond)
-    expect bench.error().abs() < 100 and read_clock(edit bench).error_bound < microsecond
   }
 }
 
@@ -31,58 +21,15 @@ test "an hour of holdover costs little, unless the room warms up" {
 
   // A majority pins the time to 400 ns at each end of a minute. That's 14 ppb, and 18 with wander.
   steady.advance(3_600 * second)
-  expect steady.error().abs() <= read_clock(edit steady).error_bound < 18 * 3_600 + microsecond
+  expect read_error(edit steady).abs()
+    <= read_clock(edit steady).error_bound
+    < 18 * 3_600 + microsecond
 
   warmed.advance(3_600 * second)
-  expect 4 * millisecond < -warmed.error() <= read_clock(edit warmed).error_bound < 6 * millisecond
-}
-
-test "a spell on ntp alone doesn't spoil the holdover that follows" {
-  var bench = new_bench()
-  bench.advance(120 * second)
-  stage_all(edit bench, :remove)
-  bench.stage(:ntp, :reconnect)
-  bench.advance(300 * second)
-  bench.stage(:ntp, :remove)
-  bench.advance(3_600 * second)
-  expect bench.error().abs() < 50 * microsecond
-}
-
-test "with only gps and ntp, the clock learns its new drift after the room warms" {
-  var bench = new_bench()
-  bench.advance(120 * second)
-  for source in [Source.galileo, :ptp, :irig] { bench.stage(source, :remove) }
-  bench.set_room(450)
-  bench.advance(3_600 * second)
-  expect bench.error().abs() < 100
-}
-
-test "delays on the other references aren't mistaken for drift" {
-  var bench = new_bench()
-  for source in [Source.ptp, :irig, :ntp] { bench.stage(source, :delay(millisecond)) }
-  bench.advance(3_600 * second)
-  expect bench.error().abs() < 100
-}
-
-test "a jump in the source that the majority lets by isn't mistaken for drift" {
-  var bench = new_bench()
-  for source in [Source.galileo, :ptp, :irig] { bench.stage(source, :remove) }
-  bench.advance(150 * second)
-  bench.stage(:gps, each(:skew(20 * microsecond), :delay(40 * microsecond)))
-  bench.advance(60 * second)
-  expect (bench.error().abs() - 20 * microsecond).abs() < 100
-}
-
-test "a jump in every reference isn't mistaken for drift" {
-  var bench = new_bench()
-  bench.advance(150 * second)
-  stage_all(edit bench, :skew(100 * microsecond))
-  for _ in 0..100 {
-    bench.advance(second)
-    expect bench.appliance.servo?.drift.has(bench.oscillator.drift()) == true
-  }
-
-  expect (bench.error() - 100 * microsecond).abs() < 100
+  expect 4 * millisecond
+    < -read_error(edit warmed)
+    <= read_clock(edit warmed).error_bound
+    < 6 * millisecond
 }
 
 test "ordered to follow a delayed source, the clock is late by half the delay, and admits it" {
@@ -90,8 +37,10 @@ test "ordered to follow a delayed source, the clock is late by half the delay, a
   bench.stage(:ptp, :delay(2 * millisecond))
   expect bench.follow(:ptp) is none
   bench.advance(120 * second)
-  expect (bench.error() + millisecond).abs() < 400
-  expect -bench.error() <= read_clock(edit bench).error_bound < millisecond + 2 * microsecond
+  expect (read_error(edit bench) + millisecond).abs() < 400
+  expect -read_error(edit bench)
+    <= read_clock(edit bench).error_bound
+    < millisecond + 2 * microsecond
 }
 
 test "the clock steers by the source that it keeps" {
@@ -99,11 +48,11 @@ test "the clock steers by the source that it keeps" {
   bench.set_dwell(120)
   bench.stage(:gps, :delay(2 * millisecond))
   bench.advance(119 * second)
-  expect (bench.error() + millisecond).abs() < 100
-  expect -bench.error() <= read_clock(edit bench).error_bound
+  expect (read_error(edit bench) + millisecond).abs() < 100
+  expect -read_error(edit bench) <= read_clock(edit bench).error_bound
 
   bench.advance(120 * second)
-  expect bench.error().abs() < 150
+  expect read_error(edit bench).abs() < 150
 }
 
 // Over five minutes, with gps skewed just enough for noise to decide whether it's preferred.
@@ -130,7 +79,7 @@ test "a skewed minority doesn't move the clock" {
   bench.stage(:gps, :skew(second))
   bench.stage(:galileo, :skew(second))
   bench.advance(600 * second)
-  expect bench.error().abs() < 400
+  expect read_error(edit bench).abs() < 400
 }
 
 test "the bound holds when just half of the references are wrong" {
@@ -140,7 +89,10 @@ test "the bound holds when just half of the references are wrong" {
   // That's too little for ntp to contradict it.
   bench.stage(:gps, :skew(20 * microsecond))
   bench.advance(200 * second)
-  expect 19 * microsecond < bench.error() <= read_clock(edit bench).error_bound < 100 * microsecond
+  expect 19 * microsecond
+    < read_error(edit bench)
+    <= read_clock(edit bench).error_bound
+    < 100 * microsecond
 }
 
 test "when every reference moves, the clock follows gradually, and admits the gap meanwhile" {
@@ -148,11 +100,11 @@ test "when every reference moves, the clock follows gradually, and admits the ga
   direction = each(1, -1)
   stage_all(edit bench, :skew(Skew(direction * 100 * millisecond)))
   bench.advance(101 * second)
-  expect 49 * millisecond < direction * bench.error() < 51 * millisecond
+  expect 49 * millisecond < direction * read_error(edit bench) < 51 * millisecond
   expect 49 * millisecond < read_clock(edit bench).error_bound < 51 * millisecond
 
   bench.advance(300 * second)
-  expect (direction * bench.error() - 100 * millisecond).abs() < 100
+  expect (direction * read_error(edit bench) - 100 * millisecond).abs() < 100
 }
 
 test "without a reference the bound grows each second, and it shrinks when one returns" {
@@ -184,7 +136,7 @@ test "at the last date, the clock can be as wrong as any skew makes it" {
   stage_all(edit bench, :skew(Skew(most)))
   bench.restart()
   bench.advance(100 * second)
-  expect (bench.error() - most).abs() < 10 * microsecond
+  expect (read_error(edit bench) - most).abs() < 10 * microsecond
 
   stage_all(edit bench, :skew(Skew(-most)))
   bench.advance(100 * second)

@@ -20,6 +20,9 @@ pub fn read_clock(edit bench: Bench) -> Stamp {
   bench.stamp() else panic("the clock is in service")
 }
 
+// How far the next timestamp is ahead of the true time.
+pub fn read_error(edit bench: Bench) -> Int { read_clock(edit bench).time - bench.now }
+
 pub fn source_of(bench: Bench) -> Source? { bench.appliance.selector.selected?.source }
 
 pub fn ask(edit bench: Bench, take request: json.Writer) -> json.Doc {

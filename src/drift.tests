@@ -1,3 +1,5 @@
+// A Learner by itself. The whole clock's drift is tested in learning.tests.
+
 const room: Temperature = 250
 
 // An oscillator that stays at one temperature, beside its learner.

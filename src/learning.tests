@@ -1,9 +1,13 @@
-// Lets the clock learn its drift among generated references, disturbs them, and checks the drift at
-// every second, since a holdover could begin at any of them.
+// The drift that the steering cancels, on the whole bench. A new test of the drift belongs here,
+// unless it needs only a Learner (drift.tests) or needs the server (scenarios/drift.tests).
+import json
 import ./bench { Bench }
-import ./bench_helpers { new_bench, source_of, stage_all }
+import ./bench_helpers { ask, new_bench, read_clock, read_error, source_of, stage_all }
+import ./datasheet
 import ./references { Delay, Fault, Skew }
-import ./units { second }
+import ./span { Span }
+import ./steps { Amount, Pause, Step, bench_after, mend_all }
+import ./units { Temperature, microsecond, millisecond, second }
 import ./vote { Source }
 
 type Tenths = Int where 0 <= it <= 80
@@ -15,17 +19,13 @@ fn Offset.ns(self) -> Int { @tenths * @of.accuracy / 10 }
 
 type Condition = healthy | removed | delayed(Offset)
 
-fn drift_error(bench: Bench) -> Int {
-  servo = bench.appliance.servo else panic("the clock is in service")
-  (servo.learned_drift(bench.oscillator.temperature) - bench.oscillator.drift()).abs()
-}
+type Switch = follow(Source) | auto | remove(Source) | reconnect(Source)
 
-fn check_keeps_drift(edit bench: Bench, seconds: Int) {
-  for _ in 0..seconds {
-    bench.advance(second)
-    expect drift_error(bench) <= 50
-  }
-}
+// Long enough to reach any second of the longest measurement.
+type Wait = Int where 0 <= it <= 2_400
+
+// In nanoseconds a second.
+type Creep = Int where -3_000 <= it <= 3_000
 
 fn seconds_to_learn(bench: Bench) -> Int {
   60 * if source_of(bench) == :ntp { 80 } else { 3 }
@@ -47,8 +47,6 @@ fn taught_by(source: Source, conditions: [Condition; 5]) -> Bench {
   bench
 }
 
-type Switch = follow(Source) | auto | remove(Source) | reconnect(Source)
-
 fn make_switch(edit bench: Bench, switch: Switch) {
   match switch {
     :follow(source) => _ = bench.follow(source)
@@ -56,6 +54,151 @@ fn make_switch(edit bench: Bench, switch: Switch) {
     :remove(source) => bench.stage(source, :remove)
     :reconnect(source) => bench.stage(source, :reconnect)
   }
+}
+
+fn drift_error(bench: Bench) -> Int {
+  servo = bench.appliance.servo else panic("the clock is in service")
+  (servo.learned_drift(bench.oscillator.temperature) - bench.oscillator.drift()).abs()
+}
+
+// The nanoseconds that the clock would gain in 100 seconds on its own.
+fn gain_in_holdover(take bench: Bench) -> Int? {
+  stage_all(edit bench, :remove)
+  bench.advance(2 * second)  // This ends any correction.
+  before = try bench.true_error()
+  bench.advance(100 * second)
+  (try bench.true_error()) - before
+}
+
+fn check_learns_drift(take bench: Bench) {
+  first = bench.appliance.selector
+  bench.advance(seconds_to_learn(bench) * second)
+
+  // If a dwell has run out meanwhile, the time to learn counts from the change of source.
+  later = bench.appliance.selector
+  if first.ticks_on_source < first.dwell and later.selected?.source != first.selected?.source {
+    bench.advance(max(0, seconds_to_learn(bench) - later.ticks_on_source) * second)
+  }
+
+  expect gain_in_holdover(bench) is some(gain) and gain.abs() <= 50 * 100
+}
+
+// Checks every second, since a holdover could begin at any of them.
+fn check_keeps_drift(edit bench: Bench, seconds: Int) {
+  for _ in 0..seconds {
+    bench.advance(second)
+    expect drift_error(bench) <= 50
+  }
+}
+
+// Watches for long enough that the step has been through all that the clock measures.
+fn check_step(take bench: Bench, stepped: [Source], fault: Fault) {
+  for source in stepped { bench.stage(source, fault) }
+  check_keeps_drift(edit bench, seconds_to_learn(bench))
+}
+
+// Learning the drift, and learning it again
+
+test "once it has learned its drift, the clock is within a tenth of a microsecond" {
+  var bench = new_bench()
+  bench.advance(120 * second)
+  for _ in 0..300 {
+    bench.advance(1_300 * millisecond)
+    expect read_error(edit bench).abs() < 100 and read_clock(edit bench).error_bound < microsecond
+  }
+}
+
+test "with only gps and ntp, the clock learns its new drift after the room warms" {
+  var bench = new_bench()
+  bench.advance(120 * second)
+  for source in [Source.galileo, :ptp, :irig] { bench.stage(source, :remove) }
+  bench.set_room(450)
+  bench.advance(3_600 * second)
+  expect read_error(edit bench).abs() < 100
+}
+
+test "a new drift is learned while the source flickers" {
+  var bench = taught_by(:gps, [:healthy; 5])
+  bench.cancel_order()
+  bench.stage(:gps, :skew(500))
+  bench.set_room(450)
+  bench.advance((200 + 180) * second)
+  check_keeps_drift(edit bench, 180)
+}
+
+test "the clock learns its drift from ntp, once a dwell on a delayed source has run out" {
+  var bench = new_bench()
+  bench.set_dwell(3)
+  for source in [Source.gps, :galileo, :ptp, :irig] { bench.stage(source, :delay(second - 1)) }
+  expect source_of(bench) == :gps
+  check_learns_drift(bench)
+
+  bench.advance(4 * second)
+  expect source_of(bench) == :ntp
+}
+
+test "whatever came before, the clock learns its drift from any source that it can follow" (
+  steps: List<(Step, Pause)>,
+  kept: Source,
+  delays: [Amount; 5],
+  room: Temperature,
+) {
+  var bench = bench_after(steps)
+  mend_all(edit bench)
+  for at, source in Source.all {
+    delay = if source == kept { min(delays[at].ns, second - 1) } else { delays[at].ns }
+    bench.stage(source, :delay(Delay(delay)))
+  }
+
+  bench.set_room(room)
+  while bench.oscillator.temperature != room { bench.advance(second) }
+
+  check_learns_drift(bench)
+}
+
+test "a drift that a creep has taught is unlearned in time, on any source" (
+  source: Source,
+  conditions: [Condition; 5],
+  creep: Creep,
+  seconds: Wait,
+) {
+  var bench = taught_by(source, conditions)
+  for count in 1..=seconds_to_learn(bench) + seconds {
+    stage_all(edit bench, :skew(Skew(count * creep)))
+    bench.advance(second)
+  }
+
+  expect (drift_error(bench) - creep.abs()).abs() <= 50
+  bench.advance(seconds_to_learn(bench) * second)
+  check_keeps_drift(edit bench, seconds_to_learn(bench))
+}
+
+test "the drift that status shows is the one that the clock cancels" (steps: List<(Step, Pause)>) {
+  var bench = bench_after(steps)
+  bench.set_room(bench.oscillator.temperature)
+  allowed = bench.appliance.servo?.drift else return
+
+  status = ask(edit bench, json.object().text("op", "status"))
+  learned = status.at("drift_ppb").int()
+  uncancelled = status.at("true_drift_ppb").int() - learned
+  expect gain_in_holdover(bench) is some(gain)
+    and (gain - 100 * uncancelled).abs() <= 100 * datasheet.max_wander
+
+  shown = Span.around(learned, status.at("drift_error_ppb").int())
+  expect shown.has(allowed.low) and shown.has(allowed.high)
+}
+
+// Keeping it through changes of source
+
+test "a spell on ntp alone doesn't spoil the holdover that follows" {
+  var bench = new_bench()
+  bench.advance(120 * second)
+  stage_all(edit bench, :remove)
+  bench.stage(:ntp, :reconnect)
+  bench.advance(300 * second)
+  bench.stage(:ntp, :remove)
+  bench.advance(3_600 * second)
+  expect read_error(edit bench).abs() < 50 * microsecond
 }
 
 test "a learned drift is kept through any changes of source" (
@@ -72,14 +215,35 @@ test "a learned drift is kept through any changes of source" (
   check_keeps_drift(edit bench, 180)
 }
 
-// Watches for long enough that the step has been through all that the clock measures.
-fn check_step(take bench: Bench, stepped: [Source], fault: Fault) {
-  for source in stepped { bench.stage(source, fault) }
-  check_keeps_drift(edit bench, seconds_to_learn(bench))
+// Keeping it through delays and steps
+
+test "delays on the other references aren't mistaken for drift" {
+  var bench = new_bench()
+  for source in [Source.ptp, :irig, :ntp] { bench.stage(source, :delay(millisecond)) }
+  bench.advance(3_600 * second)
+  expect read_error(edit bench).abs() < 100
 }
 
-// Long enough to reach any second of the longest measurement.
-type Wait = Int where 0 <= it <= 2_400
+test "a jump in the source that the majority lets by isn't mistaken for drift" {
+  var bench = new_bench()
+  for source in [Source.galileo, :ptp, :irig] { bench.stage(source, :remove) }
+  bench.advance(150 * second)
+  bench.stage(:gps, each(:skew(20 * microsecond), :delay(40 * microsecond)))
+  bench.advance(60 * second)
+  expect (read_error(edit bench).abs() - 20 * microsecond).abs() < 100
+}
+
+test "a jump in every reference isn't mistaken for drift" {
+  var bench = new_bench()
+  bench.advance(150 * second)
+  stage_all(edit bench, :skew(100 * microsecond))
+  for _ in 0..100 {
+    bench.advance(second)
+    expect bench.appliance.servo?.drift.has(bench.oscillator.drift()) == true
+  }
+
+  expect (read_error(edit bench) - 100 * microsecond).abs() < 100
+}
 
 test "a learned drift is kept through any one step, on whatever source the clock has moved to" (
   first: Source,
@@ -120,33 +284,4 @@ test "a run of steps isn't learned, if each stands out from the source's noise" 
     bench.stage(source, :skew(Skew(count * 7 * source.accuracy)))
     check_keeps_drift(edit bench, seconds)
   }
-}
-
-// In nanoseconds a second.
-type Creep = Int where -3_000 <= it <= 3_000
-
-test "a drift that a creep has taught is unlearned in time, on any source" (
-  source: Source,
-  conditions: [Condition; 5],
-  creep: Creep,
-  seconds: Wait,
-) {
-  var bench = taught_by(source, conditions)
-  for count in 1..=seconds_to_learn(bench) + seconds {
-    stage_all(edit bench, :skew(Skew(count * creep)))
-    bench.advance(second)
-  }
-
-  expect (drift_error(bench) - creep.abs()).abs() <= 50
-  bench.advance(seconds_to_learn(bench) * second)
-  check_keeps_drift(edit bench, seconds_to_learn(bench))
-}
-
-test "a new drift is learned while the source flickers" {
-  var bench = taught_by(:gps, [:healthy; 5])
-  bench.cancel_order()
-  bench.stage(:gps, :skew(500))
-  bench.set_room(450)
-  bench.advance((200 + 180) * second)
-  check_keeps_drift(edit bench, 180)
 }

@@ -1,12 +1,9 @@
 // Runs the bench through generated sequences of faults, orders and polls, and checks the rules in
 // NOTES.md from what a caller sees and from the true time.
-import json
 import ./bench { Bench }
-import ./bench_helpers { ask, new_bench, read_clock, source_of, stage_all }
-import ./datasheet
+import ./bench_helpers { new_bench, read_clock, stage_all }
 import ./references { Delay, Faults, Skew }
 import ./servo { Stamp }
-import ./span { Span }
 import ./steps { Amount, Pause, Step, bench_after, mend_all, take_step }
 import ./units { Temperature, microsecond, millisecond, second }
 import ./vote { Source }
@@ -196,75 +193,4 @@ test "any right references undo any creep, whatever their delays and the room do
   }
 
   check_has_recovered(bench)
-}
-
-// The nanoseconds that the clock would gain in 100 seconds on its own.
-fn gain_in_holdover(take bench: Bench) -> Int? {
-  stage_all(edit bench, :remove)
-  bench.advance(2 * second)  // This ends any correction.
-  before = try bench.true_error()
-  bench.advance(100 * second)
-  (try bench.true_error()) - before
-}
-
-test "whatever came before, the clock learns its drift from any source that it can follow" (
-  steps: List<(Step, Pause)>,
-  kept: Source,
-  delays: [Amount; 5],
-  room: Temperature,
-) {
-  var bench = bench_after(steps)
-  mend_all(edit bench)
-  for at, source in Source.all {
-    delay = if source == kept { min(delays[at].ns, second - 1) } else { delays[at].ns }
-    bench.stage(source, :delay(Delay(delay)))
-  }
-
-  bench.set_room(room)
-  while bench.oscillator.temperature != room { bench.advance(second) }
-
-  check_learns_drift(bench)
-}
-
-fn seconds_to_learn(bench: Bench) -> Int {
-  60 * if source_of(bench) == :ntp { 80 } else { 3 }
-}
-
-fn check_learns_drift(take bench: Bench) {
-  first = bench.appliance.selector
-  bench.advance(seconds_to_learn(bench) * second)
-
-  // If a dwell has run out meanwhile, the time to learn counts from the change of source.
-  later = bench.appliance.selector
-  if first.ticks_on_source < first.dwell and later.selected?.source != first.selected?.source {
-    bench.advance(max(0, seconds_to_learn(bench) - later.ticks_on_source) * second)
-  }
-
-  expect gain_in_holdover(bench) is some(gain) and gain.abs() <= 50 * 100
-}
-
-test "the clock learns its drift from ntp, once a dwell on a delayed source has run out" {
-  var bench = new_bench()
-  bench.set_dwell(3)
-  for source in [Source.gps, :galileo, :ptp, :irig] { bench.stage(source, :delay(second - 1)) }
-  expect source_of(bench) == :gps
-  check_learns_drift(bench)
-
-  bench.advance(4 * second)
-  expect source_of(bench) == :ntp
-}
-
-test "the drift that status shows is the one that the clock cancels" (steps: List<(Step, Pause)>) {
-  var bench = bench_after(steps)
-  bench.set_room(bench.oscillator.temperature)
-  allowed = bench.appliance.servo?.drift else return
-
-  status = ask(edit bench, json.object().text("op", "status"))
-  learned = status.at("drift_ppb").int()
-  uncancelled = status.at("true_drift_ppb").int() - learned
-  expect gain_in_holdover(bench) is some(gain)
-    and (gain - 100 * uncancelled).abs() <= 100 * datasheet.max_wander
-
-  shown = Span.around(learned, status.at("drift_error_ppb").int())
-  expect shown.has(allowed.low) and shown.has(allowed.high)
 }
