@@ -35,21 +35,14 @@ test "a measurement carries on through a gap in the references" {
 }
 
 test "vague references widen the range, and leave a good guess even if they contradict it" {
+  (error, seconds, drift_error) = each((50_000, 180, 1_671), (60_000, 120, 2_004))
   var trial = Trial {}
   trial.run(60, drift: 500, error: 300)
-  trial.run(120, drift: 600, error: 60_000)
-  expect trial.learner.drift_at(room) == Span.around(600, 2_004)
+  trial.run(seconds, drift: 600, error: error)
+  expect trial.learner.drift_at(room) == Span.around(600, drift_error)
   expect trial.learner.best_guess(room) == 500
-  trial.run(60, drift: 5_000, error: 60_000)
-  expect trial.learner.drift_at(room) == Span.around(5_000, 2_004)
-  expect trial.learner.best_guess(room) == 500
-}
-
-test "references as vague as ntp widen the drift's range, but don't move the best guess" {
-  var trial = Trial {}
-  trial.run(60, drift: 500, error: 300)
-  trial.run(180, drift: 600, error: 50_000)
-  expect trial.learner.drift_at(room) == Span.around(600, 1_671)
+  trial.run(60, drift: 5_000, error: error)
+  expect trial.learner.drift_at(room) == Span.around(5_000, drift_error)
   expect trial.learner.best_guess(room) == 500
 }
 
