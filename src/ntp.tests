@@ -78,6 +78,10 @@ test "an hour of holdover makes a dispersion of 5, or 6 if it begins a second la
   (seconds, bound, units) = each((600, 65, 5), (601, 83, 6))
   var bench = new_bench()
   bench.advance(600 * second)
+
+  // test/ntp.py makes these changes before its holdover, and relies on this test for the exact
+  // figures. They don't move the clock, but each skew makes it poll, which draws on the bench's
+  // noise. Without those two polls, the bound would happen to be 65 µs both times.
   bench.stage(:gps, :skew(3 * millisecond))
   expect bench.follow(:ntp) is none
   bench.stage(:gps, :skew(0))
