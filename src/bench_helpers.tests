@@ -3,6 +3,7 @@ import json
 import ./bench { Bench }
 import ./protocol
 import ./references { Fault }
+import ./requests
 import ./servo { Stamp }
 import ./units { second }
 import ./vote { Source }
@@ -26,6 +27,6 @@ pub fn read_error(edit bench: Bench) -> Int { read_clock(edit bench).time - benc
 pub fn source_of(bench: Bench) -> Source? { bench.appliance.selector.selected?.source }
 
 pub fn ask(edit bench: Bench, take request: json.Writer) -> json.Doc {
-  parsed = protocol.parse(request.finish()) else panic("it has an op")
+  parsed = requests.parse(request.finish()) else panic("it has an op")
   json.parse(protocol.answer(edit bench, parsed))
 }

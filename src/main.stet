@@ -14,8 +14,8 @@ import shared_state
 import tasks
 import ./bench
 import ./ntp_packet
-import ./protocol
 import ./repeats { Datagram }
+import ./requests
 import ./state { Shared }
 
 const host: Host = "127.0.0.1"
@@ -119,7 +119,7 @@ fn next_datagram(socket: net.Socket) -> tasks.Next<Datagram> {
 fn handle_datagram(socket: net.Socket, datagram: Datagram) {
   claim before Udp.reply(_, to, bytes) {
     any state.State.respond(_, request, answered) returned reply {
-      protocol.parse(answered.bytes) == request and to == answered.sender and bytes == "{reply}\n"
+      requests.parse(answered.bytes) == request and to == answered.sender and bytes == "{reply}\n"
     }
   }
 

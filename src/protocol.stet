@@ -1,65 +1,13 @@
-// Reads a request, carries it out on the bench, and writes the reply. Each is one JSON object.
-import json { Json, Writer }
-import ./bench { Bench, NtpFault, NtpLimit, SkipSeconds, last_date }
-import ./references { Delay, Faults, Skew }
+// Carries out a request on the bench, and writes the reply.
+import json { Writer }
+import ./bench { Bench, last_date }
+import ./references { Faults }
 import ./replies { says_error, says_ok, tells_answer, tells_time }
-import ./selector { Dwell, Refusal, is_right_answer }
+import ./requests { Command, Request }
+import ./selector { Refusal, is_right_answer }
 import ./servo { Stamp }
 import ./units { second }
 import ./vote { Source }
-
-type Command =
-  | time
-  | status
-  | follow(Target)
-  | auto
-  | dwell(Stay)
-  | restart
-  | skew(SkewBy)
-  | delay(DelayBy)
-  | remove(Target)
-  | reconnect(Target)
-  | temperature(Room)
-  | skip(Skip)
-  | ntp_limit(Limit)
-  | ntp_fault(Staged)
-
-Command is Json { tag = :member("op") }
-
-data Target { source: Source }
-data Stay { seconds: Dwell }
-data SkewBy { source: Source, ns: Skew }
-data DelayBy { source: Source, ns: Delay }
-type Celsius = Int where -20 <= it <= 70
-data Room { celsius: Celsius }
-data Skip { seconds: SkipSeconds }
-data Limit { ns: NtpLimit }
-data Staged { fault: NtpFault }
-
-pub type Request = valid(id: Int?, command: Command) | bad(id: Int?, detail: Text)
-
-// Returns none for a datagram that isn't a request. No reply has an "op", so two servers can't be
-// set answering each other forever.
-pub fn parse(datagram: [u8]) -> Request? {
-  request = try json.parse_object(datagram)
-  if not request.at("op").has_value() { return none }
-
-  id = request.at("id").opt_int() catch e { return :bad(none, e.public_message()) }
-  command = request.root().decode<Command>() catch e { return :bad(id, e.public_message()) }
-  :valid(id, command)
-}
-
-// Whether a copy of it should get the first reply, and do nothing. That takes an id, since a caller
-// may well mean to make the same change twice.
-pub fn Request.is_once_only(self) -> Bool {
-  claim if self is :valid(_, :time) { not result }
-
-  self is :valid(some(_), command) and command.is_change()
-}
-
-fn Command.is_change(self) -> Bool { self is not :time | :status }
-
-pub spec fn Request.is_restart(self) -> Bool { self is :valid(_, :restart) }
 
 pub fn answer(edit bench: Bench, request: Request) -> Text {
   claim is_right_reply(result, request, old bench, bench)

@@ -1,7 +1,9 @@
 import ./bench_helpers { new_bench }
 import ./units { second }
 
-fn reply_to(edit bench: Bench, request: Str) -> Text? { answer(edit bench, try parse(request)) }
+fn reply_to(edit bench: Bench, request: Str) -> Text? {
+  answer(edit bench, try requests.parse(request))
+}
 
 // Renaming a field would leave every claim true, and break every caller.
 test "each kind of reply is spelled as README.md shows" {

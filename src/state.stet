@@ -4,8 +4,9 @@ import shared_state { SharedState, Visitor }
 import ./bench { Bench }
 import ./ntp
 import ./ntp_packet
-import ./protocol { Request, is_right_reply }
+import ./protocol { is_right_reply }
 import ./repeats { Datagram, Repeats }
+import ./requests { Request }
 import ./units { microsecond }
 
 pub shared port Shared = SharedState<State>
@@ -37,14 +38,14 @@ pub fn State.catch_up(edit self, now: MonotonicTime) {
 }
 
 pub fn State.answer(edit self, now: MonotonicTime, datagram: Datagram) -> Text? {
-  claim if protocol.parse(datagram.bytes) is some(request) {
+  claim if requests.parse(datagram.bytes) is some(request) {
     protocol.keeps_order_and_room(request, old @bench, @bench)
   } else {
     @bench.is_staged_as(old @bench)
   }
 
   @catch_up(now)
-  @respond(try protocol.parse(datagram.bytes), datagram)
+  @respond(try requests.parse(datagram.bytes), datagram)
 }
 
 fn State.respond(edit self, request: Request, datagram: Datagram) -> Text {
