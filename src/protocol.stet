@@ -1,5 +1,4 @@
-// Carries out a request on the bench, and writes the reply.
-import json { Writer }
+// Carries out a JSON request on the bench, and chooses its reply.
 import ./bench { Bench, last_date }
 import ./references { Faults }
 import ./replies { says_error, says_ok, tells_answer, tells_time }
@@ -17,7 +16,7 @@ pub fn answer(edit bench: Bench, request: Request) -> Text {
 
   match request {
     :valid(id, command) => run(edit bench, id, command)
-    :bad(id, detail) => bad_request(id, detail)
+    :bad(id, detail) => replies.bad_request(id, detail)
   }
 }
 
@@ -119,7 +118,7 @@ spec fn answers_order(reply: [u8], id: Int?, source: Source, before: Bench, afte
 fn run(edit bench: Bench, id: Int?, command: Command) -> Text {
   match command {
     :time => return time_reply(id, edit bench)
-    :status => return status_reply(id, bench)
+    :status => return replies.to_status(id, bench)
     :follow(target) => return replies.to_order(id, bench.follow(target.source))
     :auto => bench.cancel_order()
     :dwell(stay) => bench.set_dwell(stay.seconds)
@@ -140,51 +139,4 @@ fn run(edit bench: Bench, id: Int?, command: Command) -> Text {
 fn time_reply(id: Int?, edit bench: Bench) -> Text {
   stamp = bench.stamp() else return replies.refusal(id, :out_of_service)
   replies.to_poll(id, stamp, bench)
-}
-
-fn bad_request(id: Int?, detail: Str) -> Text {
-  json.object()
-    .int("id", id)
-    .bool("ok", false)
-    .text("error", "bad_request")
-    .text("detail", detail)
-    .finish()
-}
-
-fn status_reply(id: Int?, bench: Bench) -> Text {
-  servo = bench.appliance.servo
-  temperature = bench.oscillator.temperature
-  json.object()
-    .int("id", id)
-    .bool("ok", true)
-    .text("mode", bench.appliance.mode().name)
-    .put("source", bench.appliance.selector.selected?.source.name)
-    .int("boot", bench.boot)
-    .put("ordered", bench.appliance.selector.ordered?.name)
-    .int("dwell_seconds", bench.appliance.selector.dwell)
-    .int("drift_ppb", servo?.learned_drift(temperature))
-    .int("drift_error_ppb", servo?.learned_drift_error(temperature))
-    .decimal("celsius", temperature, 1)
-    .text("true_time", replies.date_text(bench.now))
-    .int("true_error_ns", bench.true_error())
-    .int("true_drift_ppb", bench.oscillator.drift())
-    .put("ntp_fault", bench.ntp_fault)
-    .int("ntp_limit_ns", bench.ntp_limit)
-    .int("ntp_requests", bench.ntp_requests)
-    .json_list("references", Source.all.map(source => reference_status(bench, source).finish_raw()))
-    .finish()
-}
-
-fn reference_status(bench: Bench, source: Source) -> Writer {
-  selector = bench.appliance.selector
-  reading = selector.reading_from(source)
-  verdict = reading.map(heard => vote.verdict(selector.readings, heard.time))
-  faults = bench.references.faults_of(source)
-  json.object()
-    .text("source", source.name)
-    .text("verdict", verdict?.name else "silent")
-    .int("error_ns", reading?.time.error())
-    .int("skew_ns", faults.skew)
-    .int("delay_ns", faults.delay)
-    .bool("removed", faults.is_removed)
 }

@@ -1,6 +1,7 @@
-// Writes the replies to polls and orders. Each is a record, so that a claim can say what its JSON
-// holds.
-import json { Json }
+// Writes the JSON port's replies. Most are encoded from a record, so that a claim can say what
+// their JSON holds. The replies to `status` and to a bad request are only tested, so they need no
+// record, and are written field by field.
+import json { Json, Writer }
 import time
 import ./appliance { Mode }
 import ./bench { Bench }
@@ -86,6 +87,53 @@ fn disputed(id: Int?, error: Error, dispute: Dispute) -> Text {
   })
 
   json.encode(Disputed { id, ok: false, error, disagreement })
+}
+
+pub fn to_status(id: Int?, bench: Bench) -> Text {
+  servo = bench.appliance.servo
+  temperature = bench.oscillator.temperature
+  json.object()
+    .int("id", id)
+    .bool("ok", true)
+    .text("mode", bench.appliance.mode().name)
+    .put("source", bench.appliance.selector.selected?.source.name)
+    .int("boot", bench.boot)
+    .put("ordered", bench.appliance.selector.ordered?.name)
+    .int("dwell_seconds", bench.appliance.selector.dwell)
+    .int("drift_ppb", servo?.learned_drift(temperature))
+    .int("drift_error_ppb", servo?.learned_drift_error(temperature))
+    .decimal("celsius", temperature, 1)
+    .text("true_time", date_text(bench.now))
+    .int("true_error_ns", bench.true_error())
+    .int("true_drift_ppb", bench.oscillator.drift())
+    .put("ntp_fault", bench.ntp_fault)
+    .int("ntp_limit_ns", bench.ntp_limit)
+    .int("ntp_requests", bench.ntp_requests)
+    .json_list("references", Source.all.map(source => reference_status(bench, source).finish_raw()))
+    .finish()
+}
+
+fn reference_status(bench: Bench, source: Source) -> Writer {
+  selector = bench.appliance.selector
+  reading = selector.reading_from(source)
+  verdict = reading.map(heard => vote.verdict(selector.readings, heard.time))
+  faults = bench.references.faults_of(source)
+  json.object()
+    .text("source", source.name)
+    .text("verdict", verdict?.name else "silent")
+    .int("error_ns", reading?.time.error())
+    .int("skew_ns", faults.skew)
+    .int("delay_ns", faults.delay)
+    .bool("removed", faults.is_removed)
+}
+
+pub fn bad_request(id: Int?, detail: Str) -> Text {
+  json.object()
+    .int("id", id)
+    .bool("ok", false)
+    .text("error", "bad_request")
+    .text("detail", detail)
+    .finish()
 }
 
 pub fn date_text(date: Int) -> Text { time.Timestamp.from_nanos(date).format_fixed(9) }
