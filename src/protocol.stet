@@ -20,7 +20,34 @@ pub fn answer(edit bench: Bench, request: Request) -> Text {
   }
 }
 
-// What a request has to tell its caller, and do to the bench.
+fn run(edit bench: Bench, id: Int?, command: Command) -> Text {
+  match command {
+    :time => return time_reply(id, edit bench)
+    :status => return replies.to_status(id, bench)
+    :follow(target) => return replies.to_order(id, bench.follow(target.source))
+    :auto => bench.cancel_order()
+    :dwell(stay) => bench.set_dwell(stay.seconds)
+    :restart => bench.restart()
+    :skew(skew) => bench.stage(skew.source, :skew(skew.ns))
+    :delay(delay) => bench.stage(delay.source, :delay(delay.ns))
+    :remove(target) => bench.stage(target.source, :remove)
+    :reconnect(target) => bench.stage(target.source, :reconnect)
+    :temperature(room) => bench.set_room(room.celsius * 10)
+    :skip(skip) => if not bench.skip(skip.seconds) { return replies.refusal(id, :past_last_date) }
+    :ntp_limit(limit) => bench.set_ntp_limit(limit.ns)
+    :ntp_fault(staged) => bench.stage_ntp_fault(staged.fault)
+  }
+
+  replies.success(id)
+}
+
+fn time_reply(id: Int?, edit bench: Bench) -> Text {
+  stamp = bench.stamp() else return replies.refusal(id, :out_of_service)
+  replies.to_poll(id, stamp, bench)
+}
+
+// The rest of this file says what a request has to tell its caller, and do to the bench.
+
 pub spec fn is_right_reply(reply: [u8], request: Request, before: Bench, after: Bench) -> Bool {
   is_staged = every source: Source {
     after.references.faults_of(source)
@@ -113,30 +140,4 @@ spec fn answers_order(reply: [u8], id: Int?, source: Source, before: Bench, afte
       and is_right_answer(why, before.appliance.selector.readings, source)
       and if why is none { after.appliance.obeys(source) } else { identical(after, before) }
   }
-}
-
-fn run(edit bench: Bench, id: Int?, command: Command) -> Text {
-  match command {
-    :time => return time_reply(id, edit bench)
-    :status => return replies.to_status(id, bench)
-    :follow(target) => return replies.to_order(id, bench.follow(target.source))
-    :auto => bench.cancel_order()
-    :dwell(stay) => bench.set_dwell(stay.seconds)
-    :restart => bench.restart()
-    :skew(skew) => bench.stage(skew.source, :skew(skew.ns))
-    :delay(delay) => bench.stage(delay.source, :delay(delay.ns))
-    :remove(target) => bench.stage(target.source, :remove)
-    :reconnect(target) => bench.stage(target.source, :reconnect)
-    :temperature(room) => bench.set_room(room.celsius * 10)
-    :skip(skip) => if not bench.skip(skip.seconds) { return replies.refusal(id, :past_last_date) }
-    :ntp_limit(limit) => bench.set_ntp_limit(limit.ns)
-    :ntp_fault(staged) => bench.stage_ntp_fault(staged.fault)
-  }
-
-  replies.success(id)
-}
-
-fn time_reply(id: Int?, edit bench: Bench) -> Text {
-  stamp = bench.stamp() else return replies.refusal(id, :out_of_service)
-  replies.to_poll(id, stamp, bench)
 }
