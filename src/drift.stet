@@ -1,5 +1,12 @@
 // Learns the oscillator's drift, by comparing the seconds that it counts with the references' time.
-// It learns a span for the error bound, and a best guess for the steering.
+// It keeps two series of measurements:
+//
+// - One is against the majority's time. The error bound goes by the last of these alone, however
+//   vague it is, since that's right unless most references were wrong.
+// - The other is against the selected source, which may be far sharper than the majority. It's only
+//   for the steering, which needn't be as sure as the bound.
+//
+// The steering goes by one measurement, from either series. `revised` says when that's replaced.
 import ./datasheet
 import ./oscillator { is_one_second, least_drift, most_drift }
 import ./span { Span }
@@ -23,14 +30,15 @@ type Window { began: Span, seconds: Size = 0, temperatures: Span }
 // The average drift over a window, and the temperatures that the crystal had during it.
 type Measurement { drift: Span, temperatures: Span }
 
-// A spell on one source alone, in which its time has had no gap or jump. `previous` is from the
-// last of its windows to end.
-type Run { window: Window, latest: Reading, previous: Measurement? = none }
+// Windows that follow one another. `last` is from the one that ended as `window` began.
+type Series { window: Window, last: Measurement? }
+
+// A series against one source, in which its time has had no gap or jump.
+type Run { series: Series, latest: Reading }
 
 pub type Learner {
-  window: Window,
-  run: Run? = none,
-  trusted: Measurement? = none,   // what the error bound goes by
+  majority: Series,               // what the error bound goes by
+  source: Run? = none,            // none while no source is selected
   steering: Measurement? = none,  // what the steering goes by
 }
   claim every method { @has_learned() or not (old self).has_learned() }
@@ -38,15 +46,15 @@ pub type Learner {
 pub fn Learner.new(now: Span, temperature: Temperature) -> Learner {
   claim every truth in now.low..=now.high { result.ticks_to_recover(truth, temperature) == 0 }
 
-  Learner { window: Window(now, temperature) }
+  Learner { majority: Series(now, temperature) }
 }
 
 // The nanoseconds that the oscillator gains in a second at this temperature.
 pub fn Learner.drift_at(self, temperature: Temperature) -> Span {
   claim -datasheet.max_drift <= result.low and result.high <= datasheet.max_drift
-  claim if is_right(@trusted) { holds_real_drift(result, temperature) }
+  claim if is_right(@majority.last) { holds_real_drift(result, temperature) }
 
-  drift_from(@trusted, temperature)
+  drift_from(@majority.last, temperature)
 }
 
 pub fn Learner.best_guess(self, temperature: Temperature) -> Int {
@@ -72,17 +80,16 @@ pub fn Learner.tick(edit self, agreed: Span?, temperature: Temperature) {
     }
   }
 
-  @window.count_second(temperature)
+  @majority.window.count_second(temperature)
   now = agreed else return
-  if @window.seconds < window_seconds { return }
+  if @majority.window.seconds < window_seconds { return }
 
-  measured = @window.measure(now)
-  @steering = revised(@steering, @trusted, measured, temperature)
+  measured = @majority.window.measure(now)
+  @steering = revised(@steering, @majority.last, measured, temperature)
 
   // What's known may have come from references that were wrong, and a vague measurement can't show
   // that it didn't. So the bound always goes by the latest.
-  @trusted = measured
-  @window = Window(now, temperature)
+  @majority = Series(now, temperature, last: measured)
 }
 
 // Takes the place of `tick` when the majority's time has jumped. The error bound goes back to the
@@ -90,40 +97,38 @@ pub fn Learner.tick(edit self, agreed: Span?, temperature: Temperature) {
 pub fn Learner.distrust(edit self, now: Span, temperature: Temperature) {
   claim every truth in now.low..=now.high { @ticks_to_recover(truth, temperature) == 0 }
 
-  @window = Window(now, temperature)
-  @trusted = none
+  @majority = Series(now, temperature)
 }
 
-// Counts the same second against the selected source's time, if there is one. The majority may be
-// far vaguer than that source, and the steering needn't be as sure as the bound.
+// Counts the same second against the selected source's time, if there is one.
 pub fn Learner.watch_source(edit self, told: Reading?, temperature: Temperature) {
-  claim @window == old @window and @trusted == old @trusted
+  claim @majority == old @majority
 
-  earlier = @run.take()
+  earlier = @source.take()
   now = told else return
-  var run = Run { window: Window(now.time, temperature), latest: now }
+  var run = Run { series: Series(now.time, temperature), latest: now }
   if earlier is some(so_far) and so_far.leads_to(now, temperature) {
     run = Run { ..so_far, latest: now }
-    run.window.count_second(temperature)
+    run.series.window.count_second(temperature)
   }
 
-  if run.window.seconds >= window_seconds {
-    measured = run.window.measure(now.time)
-    @steering = revised(@steering, run.previous, measured, temperature)
+  if run.series.window.seconds >= window_seconds {
+    measured = run.series.window.measure(now.time)
+    @steering = revised(@steering, run.series.last, measured, temperature)
 
     // A noisy source needs a longer window.
     if measured.drift.error() + datasheet.max_wander <= max_good_error {
-      run = Run { window: Window(now.time, temperature), latest: now, previous: measured }
+      run.series = Series(now.time, temperature, last: measured)
     }
   }
 
-  @run = run
+  @source = run
 }
 
 // Two sources' times may differ by less than their noise, so a change of source always ends a run.
 // A jump is judged by the window's own pace, since what was learned before may be vague or wrong.
 fn Run.leads_to(self, now: Reading, temperature: Temperature) -> Bool {
-  pace = if @window.seconds > 0 { @window.measure(@latest.time) } else { none }
+  pace = if @series.window.seconds > 0 { @series.window.measure(@latest.time) } else { none }
   now.source == @latest.source
     and average_drift(@latest.time, now.time, 1).overlaps(drift_from(pace, temperature))
 }
@@ -190,6 +195,10 @@ fn average_drift(began: Span, ended: Span, seconds: Int) -> Span {
   }
 }
 
+fn Series.new(began: Span, temperature: Temperature, last: Measurement? = none) -> Series {
+  Series { window: Window(began, temperature), last }
+}
+
 fn Window.new(began: Span, temperature: Temperature) -> Window {
   Window { began, temperatures: Span.around(temperature, 0) }
 }
@@ -222,9 +231,9 @@ fn Measurement.is_good(self, temperature: Temperature) -> Bool {
 pub spec fn Learner.ticks_to_recover(self, now: Int, temperature: Temperature) -> Int {
   claim 0 <= result <= 120
 
-  rest_of_window = max(1, window_seconds - @window.seconds)
-  if not @window.is_right(now, temperature) { return rest_of_window + window_seconds }
-  if is_right(@trusted) { 0 } else { rest_of_window }
+  rest_of_window = max(1, window_seconds - @majority.window.seconds)
+  if not @majority.window.is_right(now, temperature) { return rest_of_window + window_seconds }
+  if is_right(@majority.last) { 0 } else { rest_of_window }
 }
 
 // What a tick does to that count. Only a wrong time can raise it from 0, and a right one lowers it.
