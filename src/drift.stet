@@ -30,6 +30,19 @@ type Window { began: Span, seconds: Size = 0, temperatures: Span }
 // The average drift over a window, and the temperatures that the crystal had during it.
 type Measurement { drift: Span, temperatures: Span }
 
+// A good measurement is sharp enough to steer by, at the present temperature.
+fn Measurement.is_good(self, temperature: Temperature) -> Bool {
+  @is_possible() and is_sharp(@drift_at(temperature))
+}
+
+// Whether its window has averaged out enough noise for it to be good. That's the only part of
+// `is_good` that more time is sure to mend, so a window that waited for the rest might never end.
+fn Measurement.is_long_enough(self) -> Bool { is_sharp(@drift.widened(datasheet.max_wander)) }
+
+fn Measurement.is_possible(self) -> Bool { @drift.overlaps(rated_drift) }
+
+fn is_sharp(drift: Span) -> Bool { drift.error() <= max_good_error }
+
 // Windows that follow one another. `last` is from the one that ended as `window` began.
 type Series { window: Window, last: Measurement? }
 
@@ -117,9 +130,7 @@ pub fn Learner.watch_source(edit self, told: Reading?, temperature: Temperature)
     @steering = revised(@steering, run.series.last, measured, temperature)
 
     // A noisy source needs a longer window.
-    if measured.drift.error() + datasheet.max_wander <= max_good_error {
-      run.series = Series(now.time, temperature, last: measured)
-    }
+    if measured.is_long_enough() { run.series = Series(now.time, temperature, last: measured) }
   }
 
   @source = run
@@ -142,33 +153,52 @@ fn revised(
 ) -> Measurement? {
   // One wrong measurement, however wrong, doesn't spoil a drift that has been learned rightly.
   claim every real: Int {
-    is_one_right =
-      is_near(previous, real, 40, temperature) or is_near(latest, real, 40, temperature)
-    if is_near(known, real, 50, temperature) and (is_one_right or previous is none) {
-      is_near(result, real, 50, temperature)
+    is_one_right = is_near(previous, real, measured_margin, temperature)
+      or is_near(latest, real, measured_margin, temperature)
+    if is_near(known, real, learned_margin, temperature) and (is_one_right or previous is none) {
+      is_near(result, real, learned_margin, temperature)
     }
   }
 
   // Two right ones put it right, whatever it was.
   claim every real: Int {
-    if is_near(previous, real, 40, temperature) and is_near(latest, real, 40, temperature) {
-      is_near(result, real, 40, temperature)
+    if is_near(previous, real, measured_margin, temperature)
+        and is_near(latest, real, measured_margin, temperature) {
+      is_near(result, real, measured_margin, temperature)
     }
   }
 
-  if not latest.drift.overlaps(rated_drift) { return known }
-
-  // A step that goes unseen spoils only the window that it falls in. So it takes two good
-  // measurements in a row to change a good one.
+  if not latest.is_possible() { return known }
   if known is some(kept) and kept.is_good(temperature) {
-    earlier = previous else return known
-    if not earlier.is_good(temperature) or not latest.is_good(temperature) { return known }
-    if (latest.guess() - earlier.guess()).abs() <= max_disagreement { return latest }
-    return median(kept, earlier, latest)
+    revised_if_borne_out(kept, previous, latest, temperature)
+  } else {
+    revised_if_sharper(known, latest, temperature)
   }
+}
 
-  to_beat = max(max_good_error, drift_from(known, temperature).error())
-  if latest.drift_at(temperature).error() <= to_beat { latest } else { known }
+// A step that goes unseen spoils only the window that it falls in. So it takes two good
+// measurements in a row to change a good one. If they disagree, it moves only as far as both say.
+fn revised_if_borne_out(
+  kept: Measurement,
+  previous: Measurement?,
+  latest: Measurement,
+  temperature: Temperature,
+) -> Measurement {
+  earlier = previous else return kept
+  if not earlier.is_good(temperature) or not latest.is_good(temperature) { return kept }
+  if (latest.guess() - earlier.guess()).abs() <= max_disagreement { return latest }
+  median(kept, earlier, latest)
+}
+
+// With no good measurement to protect, one is enough. It's taken if it's good, or at least as sharp
+// as what's known.
+fn revised_if_sharper(
+  known: Measurement?,
+  latest: Measurement,
+  temperature: Temperature,
+) -> Measurement? {
+  is_as_sharp = latest.drift_at(temperature).error() <= drift_from(known, temperature).error()
+  if latest.is_good(temperature) or is_as_sharp { latest } else { known }
 }
 
 fn median(a: Measurement, b: Measurement, c: Measurement) -> Measurement {
@@ -219,10 +249,6 @@ fn Measurement.drift_at(self, temperature: Temperature) -> Span {
 
 fn Measurement.guess(self) -> Int { @drift.middle() }
 
-fn Measurement.is_good(self, temperature: Temperature) -> Bool {
-  @drift.overlaps(rated_drift) and @drift_at(temperature).error() <= max_good_error
-}
-
 // The rest of this file says when what has been learned is right. `now` is the true time of the
 // latest tick.
 
@@ -263,6 +289,13 @@ spec fn is_right(measured: Measurement?) -> Bool {
 pub spec fn Learner.has_learned(self) -> Bool {
   @steering is some(measured) and measured.drift.overlaps(rated_drift)
 }
+
+// How far from the real drift a measurement may be, and count as right. In parts per billion.
+const measured_margin = 40
+
+// The same for the learned drift, as README.md promises. It's wider, since a right measurement can
+// bear out a wrong one that's close to it.
+const learned_margin = 50
 
 // It's a good measurement, whose middle is within `margin` of the `real` drift.
 spec fn is_near(measured: Measurement?, real: Int, margin: Int, temperature: Temperature) -> Bool {
