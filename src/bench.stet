@@ -33,7 +33,7 @@ pub type Bench {
   pub readonly ntp_fault: NtpFault = :mended,
   pub readonly ntp_requests: Int = 0,  // answered or not
 }
-  // Only a restart replaces the appliance.
+  // Only a restart replaces the appliance. These claims' terms are at the end of this file.
   claim every method except [restart] { @carries_on_from(old self) }
 
   claim 0 <= @now - @second_began < @oscillator.second_length()
@@ -51,101 +51,6 @@ pub type Bench {
   claim any polled_at in @second_began..=@now {
     @references.could_give(@appliance.selector.readings, polled_at)
   }
-
-pub spec fn Bench.carries_on_from(self, earlier: Bench) -> Bool {
-  @boot == earlier.boot
-    and @appliance.carries_on_from(earlier.appliance)
-    and @keeps_pace_since(earlier)
-}
-
-// From tick to tick, the dial gains or loses at most 1 part in 1,900 of the true time.
-spec fn Bench.keeps_pace_since(self, earlier: Bench) -> Bool {
-  before = earlier.appliance.servo else return true
-  elapsed = @second_began - earlier.second_began
-  @appliance.servo is some(after)
-    and 1_900 * (after.dial.start - before.dial.start - elapsed).abs() <= elapsed
-}
-
-// Every change leaves the bench this way, and so by `runs_join` does any run of changes.
-pub spec fn Bench.comes_after(self, earlier: Bench) -> Bool {
-  @boot > earlier.boot or @carries_on_from(earlier)
-}
-
-pub proof fn runs_join(first: Bench, middle: Bench, last: Bench) {
-  require middle.comes_after(first), last.comes_after(middle)
-  claim last.comes_after(first)
-}
-
-// The spec's first two rules, for any two timestamps of one boot. Each was given by a change, from
-// `a` to `b` and from `c` to `d`, and anything may have happened between those.
-pub proof fn timestamps_keep_the_rules(
-  first: Stamp,
-  later: Stamp,
-  a: Bench,
-  b: Bench,
-  c: Bench,
-  d: Bench,
-) {
-  require b.appliance.has_given(first, a.appliance), d.appliance.has_given(later, c.appliance)
-  require c.comes_after(b), d.comes_after(c), d.boot == b.boot
-  claim later.time > first.time
-  claim if d.appliance.fixes == b.appliance.fixes { later.error_bound >= first.error_bound }
-}
-
-pub spec fn Bench.is_staged_as(self, earlier: Bench) -> Bool {
-  @references == earlier.references
-    and @oscillator.room == earlier.oscillator.room
-    and @appliance.selector.ordered == earlier.appliance.selector.ordered
-    and @appliance.selector.dwell == earlier.appliance.selector.dwell
-    and @ntp_limit == earlier.ntp_limit
-    and @ntp_fault == earlier.ntp_fault
-}
-
-// While no reference answers, the clock gets no fix. So by the rule above, its bound can't shrink.
-pub spec fn Bench.holds_over_from(self, earlier: Bench) -> Bool {
-  if not earlier.references.are_all_silent() or @boot != earlier.boot { return true }
-  @appliance.fixes == earlier.appliance.fixes
-}
-
-// A source that's right, as most of the others are, is kept for the whole of its dwell, however
-// they're delayed. Only an order could take the clock off it.
-pub spec fn Bench.stays_since(self, earlier: Bench) -> Bool {
-  source = earlier.appliance.selector.selected?.source else return true
-  is_safe = earlier.references.is_right(source)
-    and earlier.references.are_most_right()
-    and earlier.appliance.selector.ordered is none
-  if not is_safe or @now >= earlier.dwell_ends() { return true }
-  @appliance.selector.selected?.source == source and @dwell_ends() >= earlier.dwell_ends()
-}
-
-// The earliest true time at which the dwell can be over.
-spec fn Bench.dwell_ends(self) -> Int {
-  ticks_left = @appliance.selector.dwell - @appliance.selector.ticks_on_source
-  @second_began + ticks_left * (second - datasheet.max_drift)
-}
-
-// How long right references may need to make up for wrong ones. Whenever it's 0, `stamp` promises
-// that the true time is within the bound.
-pub spec fn Bench.time_to_recover(self) -> Int {
-  claim 0 <= result <= 180 * second
-
-  ticks = @appliance.ticks_to_recover(@second_began, @oscillator.temperature)
-  max(0, @second_began + ticks * (second + datasheet.max_drift) - @now)
-}
-
-// Once that's 0, it stays so unless time passes while most references are wrong. Until then it
-// counts down while most are right, however they're delayed.
-pub spec fn Bench.recovers_from(self, earlier: Bench) -> Bool {
-  elapsed = @now - earlier.now
-  needed = earlier.time_to_recover()
-  is_helped = if needed == 0 {
-    not earlier.references.are_most_wrong()
-  } else {
-    earlier.references.are_most_right()
-  }
-
-  if is_helped or elapsed == 0 { @time_to_recover() <= max(0, needed - elapsed) } else { true }
-}
 
 pub fn Bench.new(now: Int) -> Bench {
   claim result.now == now and result.boot == 1 and result.time_to_recover() == 0
@@ -261,4 +166,118 @@ fn Bench.begin_next_second(edit self) {
 
 fn Bench.fraction(self) -> Fraction {
   Fraction((@now - @second_began) * second / @oscillator.second_length())
+}
+
+// The rest of this file says how a bench may differ from an earlier one. Each relation serves some
+// of the numbered rules in NOTES.md:
+//
+// - `carries_on_from` holds across every change but a restart, and `comes_after` allows for
+//   restarts too. They give the rules that timestamps increase (1), that the bound shrinks only at
+//   a fix (2), and that the clock never jumps (6).
+// - `holds_over_from` completes rule 2: without a reference, there's no fix.
+// - `recovers_from` says when the true time is within the bound (5).
+// - `stays_since` says that a source is kept through its dwell as time passes (10).
+// - `is_staged_as` says that neither time nor an NTP request changes what a caller has set (8).
+//
+// `holds_over_from`, `recovers_from` and `stays_since` go by the earlier bench's references, so
+// they're claimed of one change at a time. `comes_after` holds across any run of changes.
+
+// It's the same boot. So the clock remembers its latest timestamp, its drift and, unless it has had
+// a fix, the bound that it stated. Nor has it jumped.
+pub spec fn Bench.carries_on_from(self, earlier: Bench) -> Bool {
+  @boot == earlier.boot
+    and @appliance.carries_on_from(earlier.appliance)
+    and @keeps_pace_since(earlier)
+}
+
+// From tick to tick, the dial gains or loses at most 1 part in 1,900 of the true time.
+spec fn Bench.keeps_pace_since(self, earlier: Bench) -> Bool {
+  before = earlier.appliance.servo else return true
+  elapsed = @second_began - earlier.second_began
+  @appliance.servo is some(after)
+    and 1_900 * (after.dial.start - before.dial.start - elapsed).abs() <= elapsed
+}
+
+// Every change leaves the bench this way, and so by `runs_join` does any run of changes.
+pub spec fn Bench.comes_after(self, earlier: Bench) -> Bool {
+  @boot > earlier.boot or @carries_on_from(earlier)
+}
+
+pub proof fn runs_join(first: Bench, middle: Bench, last: Bench) {
+  require middle.comes_after(first), last.comes_after(middle)
+  claim last.comes_after(first)
+}
+
+// The spec's first two rules, for any two timestamps of one boot. Each was given by a change, from
+// `a` to `b` and from `c` to `d`, and anything may have happened between those.
+pub proof fn timestamps_keep_the_rules(
+  first: Stamp,
+  later: Stamp,
+  a: Bench,
+  b: Bench,
+  c: Bench,
+  d: Bench,
+) {
+  require b.appliance.has_given(first, a.appliance), d.appliance.has_given(later, c.appliance)
+  require c.comes_after(b), d.comes_after(c), d.boot == b.boot
+  claim later.time > first.time
+  claim if d.appliance.fixes == b.appliance.fixes { later.error_bound >= first.error_bound }
+}
+
+// While no reference answers, the clock gets no fix. So by `timestamps_keep_the_rules`, its bound
+// can't shrink.
+pub spec fn Bench.holds_over_from(self, earlier: Bench) -> Bool {
+  if not earlier.references.are_all_silent() or @boot != earlier.boot { return true }
+  @appliance.fixes == earlier.appliance.fixes
+}
+
+// How long right references may need to make up for wrong ones. Whenever it's 0, `stamp` promises
+// that the true time is within the bound.
+pub spec fn Bench.time_to_recover(self) -> Int {
+  claim 0 <= result <= 180 * second
+
+  ticks = @appliance.ticks_to_recover(@second_began, @oscillator.temperature)
+  max(0, @second_began + ticks * (second + datasheet.max_drift) - @now)
+}
+
+// Once that's 0, it stays so unless time passes while most references are wrong. Until then it
+// counts down while most are right, however they're delayed.
+pub spec fn Bench.recovers_from(self, earlier: Bench) -> Bool {
+  elapsed = @now - earlier.now
+  needed = earlier.time_to_recover()
+  is_helped = if needed == 0 {
+    not earlier.references.are_most_wrong()
+  } else {
+    earlier.references.are_most_right()
+  }
+
+  if is_helped or elapsed == 0 { @time_to_recover() <= max(0, needed - elapsed) } else { true }
+}
+
+// A source that's right, as most of the others are, is kept for the whole of its dwell, however
+// they're delayed. Only an order could take the clock off it.
+pub spec fn Bench.stays_since(self, earlier: Bench) -> Bool {
+  source = earlier.appliance.selector.selected?.source else return true
+  is_safe = earlier.references.is_right(source)
+    and earlier.references.are_most_right()
+    and earlier.appliance.selector.ordered is none
+  if not is_safe or @now >= earlier.dwell_ends() { return true }
+  @appliance.selector.selected?.source == source and @dwell_ends() >= earlier.dwell_ends()
+}
+
+// The earliest true time at which the dwell can be over.
+spec fn Bench.dwell_ends(self) -> Int {
+  ticks_left = @appliance.selector.dwell - @appliance.selector.ticks_on_source
+  @second_began + ticks_left * (second - datasheet.max_drift)
+}
+
+// All that a caller can set is as it was: the faults, the room, the order, the dwell and the NTP
+// limit.
+pub spec fn Bench.is_staged_as(self, earlier: Bench) -> Bool {
+  @references == earlier.references
+    and @oscillator.room == earlier.oscillator.room
+    and @appliance.selector.ordered == earlier.appliance.selector.ordered
+    and @appliance.selector.dwell == earlier.appliance.selector.dwell
+    and @ntp_limit == earlier.ntp_limit
+    and @ntp_fault == earlier.ntp_fault
 }
