@@ -32,8 +32,7 @@ None.
     minutes on one source, or 80 on ntp.
 
 ## Other rules
-- A majority is more than half of the references that answer. So the clock follows a lone survivor,
-  even a wrong one, and states its narrow bound.
+- The clock follows a lone survivor, even a wrong one, and states its narrow bound.
 - A vague reference may vote for both sides. If gps and galileo are both 20 µs off, ntp agrees with
   them and with the other two. So the clock follows gps, with a bound that covers both sides, and
   accepts an order to.
@@ -44,9 +43,7 @@ None.
 - However large its error bound grows, the clock stays in service and says so.
 - Any caller of the JSON port may give orders and stage faults, or hold up the others, NTP clients
   too, with long skips.
-- Two readings contradict each other when their error ranges don't overlap, so a skew that's
-  smaller than the other references' errors goes unnoticed.
-- A reference's own vote counts toward the majority that confirms it.
+- A skew that's smaller than the other references' errors goes unnoticed.
 - The error bound covers every time that no majority rules out, and not just what the selected
   source allows. With five healthy references it's about 450 ns. With two, it's the vaguer one's.
 - A fault changes the selected source at once, unless the dwell holds the source. After a fault, an
@@ -63,7 +60,6 @@ None.
   it's from 65 to 76 µs, depending on the second in which it begins. At other times, noise can take
   it to about 90.
 - In holdover the clock keeps cancelling its learned drift, but stops any correction in progress.
-  That's the drift that `status` shows, with an error that covers all that the bound allows for.
 - A restart forgets the order. The references' faults and the temperature stay.
 - An NTP reply's receive and transmit timestamps are read in the same instant, so they're a
   nanosecond apart. The limit is compared with the transmit timestamp's bound.

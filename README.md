@@ -1,32 +1,36 @@
 # Master clock appliance
 
-A UDP server that plays a precision clock, so that you can test what depends on one. It votes among
-five simulated references, steers a drifting oscillator toward the one that it selects, learns that
-drift, and states how wrong it may be. A test can skew, delay or remove any reference, heat the
-room, and skip ahead to see what follows. The servers under test can poll it over NTP.
+This UDP server plays a precision clock, so that you can test the servers that depend on one. It
+keeps time by five simulated references, and gives each timestamp with an *error bound*, which says
+how wrong it may be. A test can make any reference wrong, delay it or unplug it, heat the room, and
+skip ahead to see what follows. The test does that in JSON, and the servers under test can poll the
+same clock over NTP.
 
 ## Try it
+
+Build the server and start it:
 
     stet build
     tmp/main --port 9123 --ntp-port 9124
 
 It listens on 127.0.0.1 only. Give 0 for either port, and it picks one and prints it. Without
-`--ntp-port`, it opens no NTP port. In another bash shell:
+`--ntp-port`, it opens no NTP port. In another bash shell, make one reference wrong, and then unplug
+them all:
 
     exec 3<>/dev/udp/127.0.0.1/9123
     ask() { echo "$1" >&3; dd bs=2k count=1 <&3 2>/dev/null; }
 
-    ask '{"op":"skip","seconds":120}'   # Give it time to learn its drift.
+    ask '{"op":"skip","seconds":120}'   # Give it two minutes to settle.
     ask '{"op":"time"}'                 # It follows gps, with a bound of about 450 ns.
 
     ask '{"op":"skew","source":"gps","ns":3000000}'
     ask '{"op":"time"}'                 # It has moved to galileo.
-    ask '{"op":"follow","source":"gps"}'   # Refused, with the disagreement shown.
+    ask '{"op":"follow","source":"gps"}'   # It refuses, and shows how the others disagree.
 
     for s in gps galileo ptp irig ntp; do ask '{"op":"remove","source":"'$s'"}'; done
     ask '{"op":"temperature","celsius":45}'
     ask '{"op":"skip","seconds":3600}'
-    ask '{"op":"time"}'                 # In holdover, it admits to 5.7 ms.
+    ask '{"op":"time"}'                 # After an hour on its own, it admits to 5.7 ms.
     ask '{"op":"status"}'               # It's really 4.2 ms slow.
 
 Then poll it as an NTP client does:
@@ -38,6 +42,34 @@ Then poll it as an NTP client does:
     ask '{"op":"ntp_limit","ns":1000000}'
     poll                                # e4 10: its bound is over 1 ms, so it's unsynchronized.
 
+## How the clock works
+
+The clock counts the seconds of a crystal oscillator. It polls its references at each *tick*, which
+is the start of one of those seconds, and whenever a test changes one of them. Each reference that
+answers gives a *reading*, which is a time, give or take an error. The references are `gps`
+(±100 ns), `galileo` (±150 ns), `ptp` (±400 ns), `irig` (±1 µs) and `ntp` (±50 µs).
+
+The clock then takes a vote. Readings *agree* if there's an instant that all of them allow, and two
+*contradict* each other if there isn't. A *majority* is more than half of the references that answer.
+The vote gives each reference a *verdict*:
+
+| Verdict | Meaning |
+|-|-|
+| `confirmed` | A majority *confirms* it: it's one of a majority that agree. Its own vote counts. |
+| `contradicted` | A majority contradicts it. |
+| `unconfirmed` | No majority confirms or contradicts it, as in a tie. |
+| `silent` | It isn't answering, because it's unplugged, or delayed by a second or more. |
+
+The clock selects one confirmed reference as its *source*, and steers toward it gradually. It prefers
+the most exact reading in the largest group that agrees. A caller can *order* it to follow another
+source, or set a *dwell*, which is how long it stays on a source before it moves to one that it
+prefers.
+
+The oscillator runs a little fast or slow, depending on its temperature. That's its *drift*, in parts
+per billion (ppb), or nanoseconds a second. The clock learns the drift from its references, and
+cancels it. When no majority agrees, the clock has no source and is in *holdover*: it keeps time by
+the oscillator alone, and its error bound grows.
+
 ## Protocol
 
 A request is one JSON object in one datagram, and so is its reply. A datagram gets no reply if it's
@@ -46,11 +78,11 @@ over 1,024 bytes, isn't a JSON object with an `op`, or repeats a field's name.
 | `op` | Fields | What it does |
 |-|-|-|
 | `time` | | Returns a timestamp, its error bound and the selected source. |
-| `status` | | Returns each reference's verdict and faults, the learned drift, and the simulation's true time, error and drift. It also has `dwell_seconds`, `ntp_fault`, `ntp_limit_ns` and `ntp_requests`, which counts NTP requests since the server began, answered or not. |
+| `status` | | Returns the clock's state, each reference's verdict and faults, and the simulation's true time, error and drift. |
 | `follow` | `source` | Orders a change of source. Whenever no majority confirms that source, the clock chooses for itself, and it goes back when one does. |
-| `auto` | | Cancels the order. The clock then selects the most exact reading in the largest group that agrees. |
+| `auto` | | Cancels the order. The clock then selects the source that it prefers. |
 | `dwell` | `seconds` | Sets how long the clock stays on a source, in whole seconds from 0 to 3,600. It starts at 0, and outlasts a `restart`. |
-| `restart` | | Takes the clock out of service until a majority agrees at one of its ticks, which are a second apart, and then sets it in one step. |
+| `restart` | | Takes the clock out of service until a majority agrees at a tick, and then sets it in one step. |
 | `skew` | `source`, `ns` | Makes a reference wrong by this much, up to 10^18 either way. 0 mends it. |
 | `delay` | `source`, `ns` | Delays its answers, which makes it late and less exact by half as much. From a second up, it's silent. 0 mends it. |
 | `remove`, `reconnect` | `source` | Unplugs a reference, or plugs it back in. |
@@ -59,8 +91,9 @@ over 1,024 bytes, isn't a JSON object with an `op`, or repeats a field's name.
 | `ntp_fault` | `fault` | Stages `silent`, `rate` or `deny` on the NTP port. `none` mends it. |
 | `ntp_limit` | `ns` | Sets the error bound over which NTP clients are warned, from 1 ns to 16 seconds. It starts at one second. |
 
-The sources are `gps` (±100 ns), `galileo` (±150 ns), `ptp` (±400 ns), `irig` (±1 µs) and `ntp`
-(±50 µs). The reply to `time` looks like this:
+### The reply to `time`
+
+It looks like this:
 
     {"id":null,"ok":true,"time":"2027-01-07T21:50:41.588382996Z","time_ns":"1799358641588382996",
      "error_bound_ns":458,"mode":"following","source":"gps","boot":1}
@@ -68,6 +101,33 @@ The sources are `gps` (±100 ns), `galileo` (±150 ns), `ptp` (±400 ns), `irig`
 `mode` is `following`, or `holdover` if no majority agrees, and then `source` is null. `boot` counts
 the starts. Timestamps increase within one boot, but a restart may set the clock back. So may a new
 run of the server, whose `boot` is 1 again.
+
+### The reply to `status`
+
+| Field | Meaning |
+|-|-|
+| `id`, `ok`, `boot` | These are as in the reply to `time`. |
+| `mode` | It's `following`, `holdover` or `out_of_service`. |
+| `source` | The selected source, or null if no majority agrees. |
+| `ordered` | The source that the clock has been ordered to follow, or null. |
+| `dwell_seconds` | The dwell. |
+| `drift_ppb` | The drift that the clock has learned, or 0 if it has none yet. It's positive if the oscillator is fast. |
+| `drift_error_ppb` | How far from that the error bound allows the drift to be. |
+| `celsius` | The crystal's temperature, to a tenth of a degree. It lags the room's. |
+| `true_time` | The simulation's true time, which the clock never sees. |
+| `true_error_ns` | How far the clock really is ahead of that. It's negative if the clock is behind. |
+| `true_drift_ppb` | The oscillator's real drift. |
+| `ntp_fault`, `ntp_limit_ns` | The NTP port's staged fault, and its limit. |
+| `ntp_requests` | How many NTP requests have come since the server began, answered or not. |
+| `references` | A row for each of the five. |
+
+While the clock is out of service, `drift_ppb`, `drift_error_ppb` and `true_error_ns` are null. A
+reference's row has its verdict, its reading's error, which is null if it's silent, and the faults
+that a test has given it:
+
+    {"source":"gps","verdict":"confirmed","error_ns":100,"skew_ns":0,"delay_ns":0,"removed":false}
+
+### Refusals
 
 A refusal has `"ok":false` and an `error`:
 
@@ -79,6 +139,8 @@ A refusal has `"ok":false` and an `error`:
 | `out_of_service` | The clock has restarted, and hasn't been set yet. |
 | `past_last_date` | The skip would go past the start of 2200. |
 | `bad_request` | `detail` says what's wrong. |
+
+### Sending a request again
 
 A request may have an integer `id`, which its reply repeats. Give each change a new one, and it's
 safe to send again: for a minute, the same bytes from the same address and port get the first reply
