@@ -216,8 +216,20 @@ reference called `ntp`.
 
 ## What's proved, and what's only tested
 
-These are proved of the JSON port, for any run of requests. A remembered copy of a change is the
-exception to the rules on changes: it does nothing, and gets the first reply.
+The three rules in SPEC.md are proved for any run of requests. Within one boot, timestamps increase,
+and the error bound never shrinks while the clock has no reference. An order to follow a contradicted
+source is refused, with the disagreement shown. It's also proved that the true time is within the
+bound unless most references have been wrong, that the clock follows only a confirmed source and
+keeps to its dwell, and that an NTP reply never makes the clock look better than it is.
+
+How well the clock performs is only tested: how small its bound is, how closely it follows its
+source, and how soon and how well it learns its drift. So are the reading of JSON requests, the reply
+to `status`, and the sockets. The rest of this section has the details.
+
+### Proved of the JSON port
+
+A remembered copy of a change is the exception to the rules on changes: it does nothing, and gets the
+first reply.
 
 The time:
 - Within one boot, each timestamp is later than all before it. A `time` request is refused only
@@ -265,7 +277,9 @@ The dwell:
 - Once the dwell is over, or if it's 0, the source depends only on the references' latest readings
   and any order. The same is true just after an `auto` or a restart.
 
-These are proved of the NTP port, from a datagram's bytes to the bytes that are sent back:
+### Proved of the NTP port
+
+These hold from a datagram's bytes to the bytes that are sent back:
 - A datagram that's too short, or has the wrong mode or version, gets no reply. Any reply is as the
   section on NTP says, except that the spelling of the sources' ids and `HOLD` is only tested.
 - A reply with leap 0 comes only from a clock that's in service and within the limit, and its
@@ -276,7 +290,8 @@ These are proved of the NTP port, from a datagram's bytes to the bytes that are 
 - No NTP request changes the order, the room or the dwell, stages a fault or restarts the clock. Only
   `ntp_fault` and `ntp_limit` requests change the NTP fault and limit, and as they ask.
 
-Where the proofs stop:
+### Where the proofs stop
+
 - They're about this simulation: its true time, its oscillator's drift and its references' noise.
 - They say what carrying out a request does. That the server carries out each request just once, and
   changes no other setting as it takes in a JSON request, is only tested, except for the order and
@@ -286,24 +301,27 @@ Where the proofs stop:
   good and within 40 ppb, and that the clock cancels the one that's kept, are only tested. So the 50
   ppb and the three or 80 minutes are tested, and not proved.
 - They take from the code the delay at which a reference is silent, the last date and each source's
-  accuracy. That those have the values above is only tested.
+  accuracy. That those have the values above is only tested. They also take the code's word for
+  which measurements are good.
 - They say what a reply holds if one is sent, and not that one is. They trust Stet's `shared_state`
   to keep the state from one request to the next.
 
-Checked as it runs: no number overflows or leaves its range. A check that fails is a panic, and
-never a wrong answer.
+The server checks as it runs that no number overflows or leaves its range. A check that fails is a
+panic, and never a wrong answer.
 
-Only tested:
-- Reading a JSON request, the names of a reply's fields, and how the date is written in `time`.
-- The replies to `status` and to a bad request.
-- That the crystal follows the room, and that a delay makes a reading late as well as less exact.
-- That the bound is small, how closely the clock follows its source and learns its drift, how evenly
-  timestamps advance between ticks, and which source it prefers when it chooses for itself.
-- The ranges of the dwell and the NTP limit, and the values that they start at.
-- That the simulation keeps up with real time, which datagrams are remembered and for how long, and
-  callers who act at once.
-- Opening the ports, which protocol each speaks, the limit of 1,024 bytes, and that replies leave in
-  the order in which they were made.
+### Only tested
+
+- JSON requests are read as described, a reply's fields have the right names, and `time` writes its
+  date correctly.
+- The replies to `status` and to a bad request are right.
+- The crystal follows the room, and a delay makes a reading late as well as less exact.
+- The bound is small, the clock follows its source and learns its drift closely, and timestamps
+  advance evenly between ticks. When the clock chooses for itself, it prefers the right source.
+- The dwell and the NTP limit have the ranges and the starting values above.
+- The simulation keeps up with real time, the right datagrams are remembered for the right time, and
+  callers can act at once.
+- The ports open, each speaks its own protocol, requests are limited to 1,024 bytes, and replies
+  leave in the order in which they were made.
 
 ## The code
 
