@@ -329,10 +329,24 @@ panic, and never a wrong answer.
   source, `servo` steers the `dial` and states the bound, and `drift` learns what the
   `datasheet` leaves open.
 - **The bench** (src/bench.stet) has the true time, the `oscillator` and the `references`.
-- **The server** is `main`, `state`, `protocol`, `replies` and `repeats`, with `ntp` and
-  `ntp_packet` for the NTP port.
+- **The server** is `main` and its shared `state`. On the JSON port, `requests` reads a request,
+  `protocol` carries it out, `replies` writes the reply, and `repeats` remembers it. `ntp` and
+  `ntp_packet` answer the NTP port.
 
 To read the proofs from the top, start with the claims in src/main.stet, `protocol.is_right_reply`,
 `ntp.answer` and `bench.timestamps_keep_the_rules`.
 
 NOTES.md has the open questions about the spec, and the rules that must always hold.
+
+## The tests
+
+`stet prove --thorough` checks the proofs, and `stet test --thorough --scripts` runs all the tests.
+
+- **A module's own tests** are beside it, as src/vote.tests is beside src/vote.stet.
+- **Tests of the whole bench** are in src/ too, and share `bench_helpers`. `bench` has chosen cases of
+  the steering and the error bound. `rules` checks the main rules through generated `steps`, with the
+  slow `vote_model`, and `source_model` checks the choice of source. `recovery` checks the error
+  bound after wrong references, and `learning` checks the learned drift.
+- **Tests of the whole server,** on a simulated network, are in src/scenarios/ by subject, beside
+  their `helpers`. src/main.tests has bad datagrams and stopping.
+- **The scripts** in test/ run the built server on real sockets, and share test/helpers.py.
