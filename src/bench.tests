@@ -21,15 +21,12 @@ test "an hour of holdover costs little, unless the room warms up" {
 
   // A majority pins the time to 400 ns at each end of a minute. That's 14 ppb, and 18 with wander.
   steady.advance(3_600 * second)
-  expect read_error(edit steady).abs()
-    <= read_clock(edit steady).error_bound
-    < 18 * 3_600 + microsecond
+  error = read_error(edit steady)
+  expect error.abs() <= read_clock(edit steady).error_bound < 18 * 3_600 + microsecond
 
   warmed.advance(3_600 * second)
-  expect 4 * millisecond
-    < -read_error(edit warmed)
-    <= read_clock(edit warmed).error_bound
-    < 6 * millisecond
+  late_by = -read_error(edit warmed)
+  expect 4 * millisecond < late_by <= read_clock(edit warmed).error_bound < 6 * millisecond
 }
 
 test "ordered to follow a delayed source, the clock is late by half the delay, and admits it" {
@@ -38,9 +35,8 @@ test "ordered to follow a delayed source, the clock is late by half the delay, a
   expect bench.follow(:ptp) is none
   bench.advance(120 * second)
   expect (read_error(edit bench) + millisecond).abs() < 400
-  expect -read_error(edit bench)
-    <= read_clock(edit bench).error_bound
-    < millisecond + 2 * microsecond
+  late_by = -read_error(edit bench)
+  expect late_by <= read_clock(edit bench).error_bound < millisecond + 2 * microsecond
 }
 
 test "the clock steers by the source that it keeps" {
@@ -89,10 +85,8 @@ test "the bound holds when just half of the references are wrong" {
   // That's too little for ntp to contradict it.
   bench.stage(:gps, :skew(20 * microsecond))
   bench.advance(200 * second)
-  expect 19 * microsecond
-    < read_error(edit bench)
-    <= read_clock(edit bench).error_bound
-    < 100 * microsecond
+  error = read_error(edit bench)
+  expect 19 * microsecond < error <= read_clock(edit bench).error_bound < 100 * microsecond
 }
 
 test "when every reference moves, the clock follows gradually, and admits the gap meanwhile" {
