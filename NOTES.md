@@ -38,7 +38,7 @@ None.
   accepts an order to.
 - In rule 5, half of the references isn't "most", and a vague or delayed one counts as right. So with
   only gps and ntp answering, the bound is ntp's 50 to 75 µs, and not gps's 150 ns.
-- Rule 3 doesn't cover a late copy of an accepted order, whose remembered reply says `ok` even if the
+- In rule 3, a late copy isn't a new order. So its remembered reply can say `ok` even if the
   majority now contradicts the source.
 - However large its error bound grows, the clock stays in service and says so.
 - Any caller of the JSON port may give orders and stage faults, or hold up the others, NTP clients

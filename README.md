@@ -21,7 +21,7 @@ them all:
     ask() { echo "$1" >&3; dd bs=2k count=1 <&3 2>/dev/null; }
 
     ask '{"op":"skip","seconds":120}'   # Give it two minutes to settle.
-    ask '{"op":"time"}'                 # It follows gps, with a bound of about 450 ns.
+    ask '{"op":"time"}'                 # It follows gps, with a bound of about half a microsecond.
 
     ask '{"op":"skew","source":"gps","ns":3000000}'
     ask '{"op":"time"}'                 # It has moved to galileo.
